@@ -1,0 +1,17 @@
+# Notes
+
+## Open questions about the spec
+- **Which "pool limits"?** Taken to be three: the pools that each item enters in the first round, the
+  most items in a pool, and optionally the most pools in a round.
+- **In what form are "random numbers" supplied?** Taken to be a `random.Rng` that the caller seeds.
+- **Is a report still wanted when results contradict each other?** Taken as no. A test that has
+  erred once may have cleared a faulty item, so the caller gets the contradictions and no verdicts.
+
+## Rules that must always hold
+1. In the first round, every item enters exactly the number of distinct pools that I asked for.
+2. No pool is overfilled, and no round has more pools than I can test.
+3. An item is called faulty only when it's the sole uncleared member of a failed pool, and cleared
+   only when it was in a pool that passed. If my tests are right, no verdict is wrong.
+4. No item is lost: each is cleared, faulty or unresolved, and only one of those.
+5. If my results contradict each other I'm told which ones, and otherwise I'm not.
+6. The next round spends tests only on unresolved items, and following the rounds settles them all.

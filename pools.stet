@@ -2,3 +2,99 @@
 // members is faulty.
 
 pub module
+
+import random { Rng }
+import ./design
+import ./limits
+
+pub type Limits = limits.Limits
+pub type Positive = limits.Positive
+
+pub type SetupError =
+  | duplicate_item(first: Size, second: Size)
+  | too_few_pools(needed: Size, allowed: Positive)
+  | too_large
+
+SetupError is Shown {
+  fn text(self) -> Text {
+    match self {
+      :duplicate_item(first, second) => "the items at {first} and {second} are the same"
+      :too_few_pools(needed, allowed) =>
+        "the first round needs {needed} pools, but max_pools is {allowed}"
+      :too_large => "the number of items times pools_per_item is too large for any list"
+    }
+  }
+}
+
+// A set of items to search, and the limits on testing them. It never changes, so the caller keeps
+// the results, and is free to save or correct them.
+pub type Screening<Item: Key + Copy + Owned> {
+  pub readonly items: List<Item>,
+  pub readonly expected_faults: Size,
+  pub readonly limits: Limits,
+}
+  claim @items.all_distinct(item => item)
+  claim @limits.can_count(@items.size)
+  claim @limits.allow_round_of(@limits.fewest_pools(@items.size))
+
+// expected_faults only sets the sizes of the pools. A wrong guess costs tests, and never makes a
+// verdict wrong.
+pub fn Screening.new(items: [Item], expected_faults: Size, limits: Limits) -> Screening<Item>
+    fails SetupError {
+  claim succeeds
+    == (items.all_distinct(item => item)
+      and limits.can_count(items.size)
+      and if limits.max_pools is some(most) { limits.have_room(items.size, most) } else { true })
+  claim if succeeds {
+    result.items == items and result.expected_faults == expected_faults and result.limits == limits
+  }
+
+  refuse_duplicates(items)
+  if not limits.can_count(items.size) { fail :too_large }
+  needed = limits.fewest_pools(items.size)
+  if limits.max_pools is some(allowed) and needed > allowed { fail :too_few_pools(needed, allowed) }
+
+  Screening { items, expected_faults, limits }
+}
+
+// Two items that are equal would share one verdict, though only one of them might be faulty.
+fn refuse_duplicates<Item: Key + Copy + Owned>(items: [Item]) fails SetupError {
+  claim succeeds == items.all_distinct(item => item)
+
+  var positions = Map<Item, Size>()
+  for second, item in items {
+    invariant every key, at in positions { at < second and items[at] == key }
+
+    if positions.get(item) is some(first) { fail :duplicate_item(first, second) }
+    positions[item] = second
+  }
+}
+
+// Draws the pools to test first. The same random numbers give the same pools.
+pub fn Screening.first_round(self, edit rng: Rng) -> List<List<Item>> {
+  claim every item in @items {
+    result.count(pool => pool.has(item)) == @limits.pools_per_item
+  }
+
+  claim every pool in result {
+    every item in pool { @items.has(item) and pool.count_of(item) == 1 }
+  }
+
+  claim every pool in result { 1 <= pool.size <= @limits.max_pool_size }
+  claim every pool in result {
+    every other in result { pool.size <= other.size + 1 }
+  }
+
+  claim @limits.allow_round_of(result.size)
+
+  if @items.is_empty() { return [] }
+  pool_count = @limits.first_pool_count(@items.size, @expected_faults)
+  proof distinct_items_occur_once(@items)
+  design.draw(@items, @limits.pools_per_item, pool_count, edit rng)
+}
+
+proof fn distinct_items_occur_once<Item: Exact>(items: [Item]) {
+  require items.all_distinct(item => item)
+
+  claim every item in items { items.count_of(item) == 1 }
+}

@@ -1,0 +1,52 @@
+// The caller's limits, and the number of first-round pools that they lead to.
+
+pub type Positive = Int where it >= 1
+
+pub data Limits {
+  // Each item enters exactly this many pools in the first round.
+  pools_per_item: Positive,
+
+  // These two hold in every round.
+  max_pool_size: Positive,
+  max_pools: Positive? = none,
+}
+
+pub spec fn Limits.allow_round_of(self, pool_count: Int) -> Bool {
+  if @max_pools is some(most) { pool_count <= most } else { true }
+}
+
+// Whether this many pools have room for the items, each in distinct pools.
+pub spec fn Limits.have_room(self, item_count: Int, pool_count: Int) -> Bool {
+  item_count * @pools_per_item <= pool_count * @max_pool_size
+    and (item_count == 0 or pool_count >= @pools_per_item)
+}
+
+// Whether the pools' members can be counted at all. It doesn't say that there's memory for them.
+pub fn Limits.can_count(self, item_count: Size) -> Bool {
+  claim result == (item_count * @pools_per_item <= 1 << 56)
+
+  item_count.checked_mul(@pools_per_item) is some(places) and Size.of(places) is not none
+}
+
+pub fn Limits.fewest_pools(self, item_count: Size) -> Size {
+  require @can_count(item_count)
+
+  claim @have_room(item_count, result) and not @have_room(item_count, result - 1)
+  claim result <= item_count * @pools_per_item
+
+  if item_count == 0 { return 0 }
+  max((item_count * @pools_per_item).ceil_div(@max_pool_size), @pools_per_item)
+}
+
+// Aims for half a fault in each pool, so that about 60% of them pass. Larger pools mostly fail and
+// clear little, and smaller ones cost more tests than they save in later rounds.
+pub fn Limits.first_pool_count(self, item_count: Size, expected_faults: Size) -> Size {
+  require @can_count(item_count)
+
+  claim @have_room(item_count, result) and result <= item_count * @pools_per_item
+  claim @allow_round_of(result) == @allow_round_of(@fewest_pools(item_count))
+
+  ideal = min(2 * expected_faults, item_count) * @pools_per_item
+  allowed = if @max_pools is some(most) { min(ideal, most) } else { ideal }
+  max(allowed, @fewest_pools(item_count))
+}

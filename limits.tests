@@ -1,0 +1,21 @@
+const roomy = Limits { pools_per_item: 4, max_pool_size: 1000 }
+
+test "a pool is sized to hold half a fault" {
+  expect roomy.first_pool_count(1000, 5) == 40
+  expect roomy.first_pool_count(1000, 1) == 8
+}
+
+test "the limits override that size" {
+  expect Limits { ..roomy, max_pool_size: 32 }.first_pool_count(1000, 5) == 125
+  expect Limits { ..roomy, max_pool_size: 33 }.first_pool_count(1000, 5) == 122
+  expect Limits { ..roomy, max_pools: 25 }.first_pool_count(1000, 5) == 25
+}
+
+test "an item has enough distinct pools to enter, even if no faults are expected" {
+  expect roomy.first_pool_count(1000, 0) == 4
+}
+
+test "no pool is left empty, however many faults are expected" {
+  expect roomy.first_pool_count(10, each(5, 10, 1 << 56)) == 40
+  expect roomy.first_pool_count(0, 5) == 0
+}

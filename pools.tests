@@ -1,0 +1,51 @@
+import random
+
+const roomy = Limits { pools_per_item: 4, max_pool_size: 1000 }
+
+fn numbers(count: Size) -> List<Int> { List.filled_by(count, number => number) }
+
+test "a first round keeps to any limits that can be met, and the others are refused" {
+  item_count = each(0, 1, 2, 7, 12)
+  limits = Limits {
+    pools_per_item: each(1..=3),
+    max_pool_size: each(1, 2, 5, Int.max_value()),
+    max_pools: each(none, 1, 2, 3, 5, 18),
+  }
+
+  items = numbers(item_count)
+  expected_faults = each(0, 1, 20)
+  if limits.max_pools is some(most) and item_count > 0 {
+    room = most * min(limits.max_pool_size, item_count)
+    if room < item_count * limits.pools_per_item {
+      expect Screening<Int>.new(items, expected_faults, limits) fails :too_few_pools(_, _)
+      return
+    }
+  }
+
+  var rng = random.new(1)
+  round = Screening<Int>.new(items, expected_faults, limits).first_round(edit rng)
+  expect items.all(item => round.count(pool => pool.has(item)) == limits.pools_per_item)
+  expect round.sum(pool => pool.size) == item_count * limits.pools_per_item
+  expect round.all(pool => 1 <= pool.size <= limits.max_pool_size)
+  if limits.max_pools is some(most) { expect round.size <= most }
+}
+
+test "a refusal says how many pools are needed" {
+  limits = Limits { pools_per_item: 3, max_pool_size: 32, max_pools: 93 }
+  expect Screening<Int>.new(numbers(1000), 5, limits) fails :too_few_pools(94, 93)
+}
+
+test "an item can't be listed twice" {
+  expect Screening<Text>.new(["a", "b", "c", "b"], 1, roomy) fails :duplicate_item(1, 3)
+}
+
+test "a design too large to count is refused" {
+  limits = Limits { ..roomy, pools_per_item: each(1 << 56, Int.max_value()) }
+  expect Screening<Int>.new([1, 2], 1, limits) fails :too_large
+}
+
+test "setup errors read as sentences" {
+  expect "{SetupError.duplicate_item(1, 3)}" == "the items at 1 and 3 are the same"
+  expect "{SetupError.too_few_pools(94, 93)}"
+    == "the first round needs 94 pools, but max_pools is 93"
+}

@@ -4,11 +4,22 @@
 pub module
 
 import random { Rng }
+import ./decode
 import ./design
+import ./evidence { is_cleared, is_sole_suspect }
 import ./limits
 
 pub type Limits = limits.Limits
 pub type Positive = limits.Positive
+pub type Outcome = evidence.Outcome
+pub type PoolResult<Item: Key + Copy + Owned> = evidence.PoolResult<Item>
+
+// Each item is in exactly one of these lists, which keep the order that the items were given in.
+pub data Report<Item: Key + Copy + Owned> {
+  cleared: List<Item>,
+  faulty: List<Item>,
+  unresolved: List<Item>,
+}
 
 pub type SetupError =
   | duplicate_item(first: Size, second: Size)
@@ -22,6 +33,20 @@ SetupError is Shown {
       :too_few_pools(needed, allowed) =>
         "the first round needs {needed} pools, but max_pools is {allowed}"
       :too_large => "the number of items times pools_per_item is too large for any list"
+    }
+  }
+}
+
+// A position counts from 0, in the list of results that was given.
+pub type ResultsError =
+  // Guessing what a stranger is could blame the wrong item, as when a name is misspelled.
+  | unknown_item(position: Size, member: Size)
+
+ResultsError is Shown {
+  fn text(self) -> Text {
+    match self {
+      :unknown_item(position, member) =>
+        "member {member} of result {position} isn't one of the items"
     }
   }
 }
@@ -97,4 +122,38 @@ proof fn distinct_items_occur_once<Item: Exact>(items: [Item]) {
   require items.all_distinct(item => item)
 
   claim every item in items { items.count_of(item) == 1 }
+}
+
+// Takes all the results so far, from every round and in any order. They needn't be complete, or
+// come from pools that this package drew.
+pub fn Screening.interpret(self, results: [PoolResult<Item>]) -> Report<Item> fails ResultsError {
+  claim succeeds == every pool in results {
+    every member in pool.members { @items.has(member) }
+  }
+
+  claim if succeeds {
+    result.cleared == @items.filter(item => is_cleared(results, item))
+      and result.faulty == @items.filter(item => is_sole_suspect(results, item))
+      and result.unresolved == @items.filter(
+        item => not is_cleared(results, item) and not is_sole_suspect(results, item)
+      )
+  }
+
+  refuse_unknown_items(@items, results)
+  verdicts = decode.verdicts(@items, results)
+  Report { cleared: verdicts.cleared, faulty: verdicts.faulty, unresolved: verdicts.unresolved }
+}
+
+fn refuse_unknown_items<Item: Key + Copy + Owned>(items: [Item], results: [PoolResult<Item>])
+    fails ResultsError {
+  claim succeeds == every pool in results {
+    every member in pool.members { items.has(member) }
+  }
+
+  known = Set.of(items)
+  for position, pool in results {
+    if pool.members.find_where(item => not known.has(item)) is some(member) {
+      fail :unknown_item(position, member)
+    }
+  }
 }

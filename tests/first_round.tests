@@ -1,8 +1,6 @@
+import pools { Limits, Screening, SetupError }
 import random
-
-const roomy = Limits { pools_per_item: 4, max_pool_size: 1000 }
-
-fn numbers(count: Size) -> List<Int> { List.filled_by(count, number => number) }
+import ./helpers { numbers, roomy }
 
 test "a first round keeps to any limits that can be met, and the others are refused" {
   item_count = each(0, 1, 2, 7, 12)

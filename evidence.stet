@@ -1,0 +1,28 @@
+// The results of tests, and the words in which the claims state what follows from them.
+
+pub type Outcome = passed | failed
+
+pub data PoolResult<Item: Key + Copy + Owned> { members: List<Item>, outcome: Outcome }
+
+pub spec fn is_cleared<Item: Key + Copy + Owned>(results: [PoolResult<Item>], item: Item) -> Bool {
+  any pool in results { pool.outcome is :passed and pool.members.has(item) }
+}
+
+// Whether the pool failed, with the item as its sole uncleared member.
+pub spec fn convicts<Item: Key + Copy + Owned>(
+  results: [PoolResult<Item>],
+  pool: PoolResult<Item>,
+  item: Item,
+) -> Bool {
+  pool.outcome is :failed
+    and pool.members.has(item)
+    and not is_cleared(results, item)
+    and every other in pool.members { other == item or is_cleared(results, other) }
+}
+
+pub spec fn is_sole_suspect<Item: Key + Copy + Owned>(
+  results: [PoolResult<Item>],
+  item: Item,
+) -> Bool {
+  any pool in results { convicts(results, pool, item) }
+}

@@ -26,3 +26,11 @@ pub spec fn is_sole_suspect<Item: Key + Copy + Owned>(
 ) -> Bool {
   any pool in results { convicts(results, pool, item) }
 }
+
+// Whether the pool failed, though every one of its members is cleared.
+pub spec fn is_contradicted<Item: Key + Copy + Owned>(
+  results: [PoolResult<Item>],
+  pool: PoolResult<Item>,
+) -> Bool {
+  pool.outcome is :failed and every member in pool.members { is_cleared(results, member) }
+}

@@ -4,13 +4,15 @@
 pub module
 
 import random { Rng }
+import ./contradictions { is_genuine }
 import ./decode
 import ./design
-import ./evidence { is_cleared, is_sole_suspect }
+import ./evidence { is_cleared, is_contradicted, is_sole_suspect }
 import ./limits
 
 pub type Limits = limits.Limits
 pub type Positive = limits.Positive
+pub type Contradiction = contradictions.Contradiction
 pub type Outcome = evidence.Outcome
 pub type PoolResult<Item: Key + Copy + Owned> = evidence.PoolResult<Item>
 
@@ -41,12 +43,15 @@ SetupError is Shown {
 pub type ResultsError =
   // Guessing what a stranger is could blame the wrong item, as when a name is misspelled.
   | unknown_item(position: Size, member: Size)
+  // A test that's been wrong once can't be trusted, so no verdicts are given until it's put right.
+  | contradictions(List<Contradiction>)
 
 ResultsError is Shown {
   fn text(self) -> Text {
     match self {
       :unknown_item(position, member) =>
         "member {member} of result {position} isn't one of the items"
+      :contradictions(found) => found.map(contradiction => "{contradiction}").join("; ")
     }
   }
 }
@@ -127,8 +132,17 @@ proof fn distinct_items_occur_once<Item: Exact>(items: [Item]) {
 // Takes all the results so far, from every round and in any order. They needn't be complete, or
 // come from pools that this package drew.
 pub fn Screening.interpret(self, results: [PoolResult<Item>]) -> Report<Item> fails ResultsError {
-  claim succeeds == every pool in results {
+  spec are_all_known = every pool in results {
     every member in pool.members { @items.has(member) }
+  }
+
+  claim succeeds == (are_all_known and every pool in results { not is_contradicted(results, pool) })
+  claim if are_all_known and fails {
+    fails :contradictions(found)
+      and (every each in found { is_genuine(results, each) })
+      and every at, pool in results {
+        is_contradicted(results, pool) == any each in found { each.failed == at }
+      }
   }
 
   claim if succeeds {
@@ -140,6 +154,8 @@ pub fn Screening.interpret(self, results: [PoolResult<Item>]) -> Report<Item> fa
   }
 
   refuse_unknown_items(@items, results)
+  found = contradictions.find(results)
+  if not found.is_empty() { fail :contradictions(found) }
   verdicts = decode.verdicts(@items, results)
   Report { cleared: verdicts.cleared, faulty: verdicts.faulty, unresolved: verdicts.unresolved }
 }

@@ -1,0 +1,39 @@
+import pools { Contradiction, ResultsError }
+import ./helpers { failed, passed, screening_of }
+
+test "a failed pool whose members are all cleared is reported, with the passes that cleared them" {
+  results = [passed([2, 3]), failed([0, 1, 2]), passed([4]), passed([0, 1]), failed([5])]
+  expect screening_of(6).interpret(results) fails ResultsError.contradictions([
+    Contradiction { failed: 1, passed: [0, 3] },
+  ])
+}
+
+test "every contradiction is reported, and names only the latest pass for each member" {
+  results = [failed([0]), passed([0, 1]), failed([1]), passed([1])]
+  expect screening_of(2).interpret(results) fails ResultsError.contradictions([
+    Contradiction { failed: 0, passed: [1] },
+    Contradiction { failed: 2, passed: [3] },
+  ])
+}
+
+test "an empty pool can pass, as a blank control does, but can't fail" {
+  expect screening_of(1).interpret([passed([])]).unresolved == [0]
+  expect screening_of(1).interpret([failed([])]) fails ResultsError.contradictions([
+    Contradiction { failed: 0, passed: [] },
+  ])
+}
+
+test "more faults than were expected is no contradiction" {
+  expect screening_of(3).interpret([failed([0]), failed([1]), failed([2])]).faulty == [0, 1, 2]
+}
+
+test "contradictions read as sentences" {
+  error = ResultsError.contradictions([
+    Contradiction { failed: 1, passed: [0, 3] },
+    Contradiction { failed: 4, passed: [] },
+  ])
+
+  expect "{error}"
+    == "result 1 failed, but its members all passed in results [0, 3]; "
+      + "result 4 failed, but has no members"
+}

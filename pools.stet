@@ -5,9 +5,10 @@ pub module
 
 import random { Rng }
 import ./contradictions { is_genuine }
-import ./decode
+import ./decode { Verdicts }
 import ./design
 import ./evidence { is_cleared, is_contradicted, is_sole_suspect }
+import ./follow_up { narrows }
 import ./limits
 
 pub type Limits = limits.Limits
@@ -16,11 +17,14 @@ pub type Contradiction = contradictions.Contradiction
 pub type Outcome = evidence.Outcome
 pub type PoolResult<Item: Key + Copy + Owned> = evidence.PoolResult<Item>
 
-// Each item is in exactly one of these lists, which keep the order that the items were given in.
 pub data Report<Item: Key + Copy + Owned> {
+  // Each item is in exactly one of these three, which keep the order that the items were given in.
   cleared: List<Item>,
   faulty: List<Item>,
   unresolved: List<Item>,
+
+  // The pools to test next, most suspect first. It's empty exactly when nothing is unresolved.
+  next_round: List<List<Item>>,
 }
 
 pub type SetupError =
@@ -153,11 +157,32 @@ pub fn Screening.interpret(self, results: [PoolResult<Item>]) -> Report<Item> fa
       )
   }
 
+  claim if succeeds {
+    every pool in result.next_round {
+      1 <= pool.size <= @limits.max_pool_size
+        and narrows(pool, results)
+        and every item in pool { result.unresolved.has(item) and pool.count_of(item) == 1 }
+    }
+  }
+
+  claim if succeeds {
+    every item in result.unresolved {
+      entered = result.next_round.count(pool => pool.has(item))
+      entered == 1 or (entered == 0 and @limits.max_pools == result.next_round.size)
+    }
+  }
+
+  claim if succeeds { @limits.allow_round_of(result.next_round.size) }
+  claim if succeeds { result.next_round.is_empty() == result.unresolved.is_empty() }
+
   refuse_unknown_items(@items, results)
   found = contradictions.find(results)
   if not found.is_empty() { fail :contradictions(found) }
   verdicts = decode.verdicts(@items, results)
-  Report { cleared: verdicts.cleared, faulty: verdicts.faulty, unresolved: verdicts.unresolved }
+  proof distinct_items_occur_once(verdicts.unresolved)
+  next_round = follow_up.plan(verdicts, results, @expected_faults, @limits)
+  Verdicts { cleared, faulty, unresolved } = take verdicts
+  Report { cleared, faulty, unresolved, next_round }
 }
 
 fn refuse_unknown_items<Item: Key + Copy + Owned>(items: [Item], results: [PoolResult<Item>])

@@ -1,0 +1,152 @@
+// Plans the next round. Each unresolved item goes in one pool, with others that are about as
+// suspect: the likeliest are tested alone, and the least likely in large pools.
+
+import ./decode { Verdicts }
+import ./design { times_dealt }
+import ./evidence { PoolResult }
+import ./limits { Limits, Positive }
+
+// Maps each unresolved item to the size of the largest pool that it may join.
+type Caps<Item: Key + Copy + Owned> = Map<Item, Positive>
+
+// Whether the pool is at most half the size of each failed pool that one of its members was in. If
+// it passes it clears them, and if it fails it halves the search, so the rounds come to an end.
+pub spec fn narrows<Item: Key + Copy + Owned>(pool: [Item], results: [PoolResult<Item>]) -> Bool {
+  every member in pool { is_narrow_for(member, pool.size, results) }
+}
+
+spec fn is_narrow_for<Item: Key + Copy + Owned>(
+  item: Item,
+  size: Int,
+  results: [PoolResult<Item>],
+) -> Bool {
+  every earlier in results {
+    if earlier.outcome is :failed and earlier.members.has(item) {
+      size <= max(earlier.members.size / 2, 1)
+    }
+  }
+}
+
+pub fn plan<Item: Key + Copy + Owned>(
+  verdicts: Verdicts<Item>,
+  results: [PoolResult<Item>],
+  expected_faults: Size,
+  limits: Limits,
+) -> List<List<Item>> {
+  proved require every item in verdicts.unresolved { verdicts.unresolved.count_of(item) == 1 }
+
+  claim every pool in result {
+    1 <= pool.size <= limits.max_pool_size and narrows(pool, results)
+  }
+
+  claim every pool in result {
+    every item in pool { verdicts.unresolved.has(item) and pool.count_of(item) == 1 }
+  }
+
+  claim every item in verdicts.unresolved {
+    entered = result.count(pool => pool.has(item))
+    entered == 1 or (entered == 0 and limits.max_pools == result.size)
+  }
+
+  claim limits.allow_round_of(result.size)
+  claim result.is_empty() == verdicts.unresolved.is_empty()
+
+  item_count = verdicts.cleared.size + verdicts.faulty.size + verdicts.unresolved.size
+  faults = max(max(expected_faults, verdicts.faulty.size), 1)
+  largest = min(half(item_count / faults), limits.max_pool_size)
+  caps = caps_after(results, verdicts, largest)
+  queue = verdicts.unresolved.sorted_by(item => cap_of(caps, item))
+  cut_into_pools(queue, caps, limits)
+}
+
+// The queue has the lowest caps first, so a pool's first member sets its size. If the round fills
+// up, the least suspect items wait for a later one.
+fn cut_into_pools<Item: Key + Copy + Owned>(
+  queue: [Item],
+  caps: Caps<Item>,
+  limits: Limits,
+) -> List<List<Item>> {
+  proved require every item in queue { caps.has(item) }
+  proved require every i in 0..queue.size {
+    every j in 0..i { cap_of(caps, queue[j]) <= cap_of(caps, queue[i]) }
+  }
+
+  claim every pool in result {
+    pool.size >= 1 and every item in pool { queue.has(item) and pool.size <= cap_of(caps, item) }
+  }
+
+  claim every pool in result {
+    every item: Item { pool.count_of(item) <= queue.count_of(item) }
+  }
+
+  claim every item: Item { times_dealt(result, item) <= queue.count_of(item) }
+  claim limits.max_pools == result.size
+    or every item: Item { times_dealt(result, item) == queue.count_of(item) }
+  claim limits.allow_round_of(result.size)
+  claim result.is_empty() == queue.is_empty()
+
+  var pools = List<List<Item>>(), start = 0
+  while start < queue.size and limits.max_pools != pools.size {
+    invariant 0 <= start <= queue.size
+    invariant every item: Item { times_dealt(pools, item) == queue[..start].count_of(item) }
+
+    size = min(cap_of(caps, queue[start]), queue.size - start)
+    pools.push(copy queue[start..start + size])
+    start += size
+  }
+
+  pools
+}
+
+// A pool should hold about half a fault, as in the first round. So if one of some number of items
+// is thought to be faulty, each may join a pool of half that number.
+fn caps_after<Item: Key + Copy + Owned>(
+  results: [PoolResult<Item>],
+  verdicts: Verdicts<Item>,
+  largest: Positive,
+) -> Caps<Item> {
+  claim every item in verdicts.unresolved { result.has(item) }
+  claim every item, cap in result { cap <= largest and is_narrow_for(item, cap, results) }
+
+  faulty = Set.of(verdicts.faulty)
+  var caps = Caps<Item>()
+  for item in verdicts.unresolved { caps[item] = largest }
+  for at, pool in results {
+    invariant every item in verdicts.unresolved { caps.has(item) }
+    invariant every item, cap in caps { cap <= largest and is_narrow_for(item, cap, results[..at]) }
+
+    if pool.outcome is :passed { continue }
+
+    // A failure that a known fault explains casts no suspicion on the other members.
+    is_explained = pool.members.any(member => faulty.has(member))
+    suspects = if is_explained {
+      pool.members.size
+    } else {
+      pool.members.count(member => caps.has(member))
+    }
+
+    lower_caps(edit caps, pool.members, half(suspects))
+  }
+
+  caps
+}
+
+fn lower_caps<Item: Key + Copy + Owned>(edit caps: Caps<Item>, members: [Item], most: Positive) {
+  claim every item: Item { caps.has(item) == (old caps).has(item) }
+  claim every item, cap in caps {
+    (old caps).get(item) is some(before)
+      and cap <= before
+      and (cap <= most or not members.has(item))
+  }
+
+  for member in members {
+    if edit caps.get(member) is some(cap) { cap = min(cap, most) }
+  }
+}
+
+fn cap_of<Item: Key + Copy + Owned>(caps: Caps<Item>, item: Item) -> Positive {
+  caps.get(item) else panic("every unresolved item has a cap")
+}
+
+// Rounds down, but not below an item by itself.
+fn half(count: Int) -> Positive { max(count / 2, 1) }

@@ -1,0 +1,36 @@
+import pools { Limits, Screening }
+import ./helpers { failed, numbers, passed, roomy, screening_of }
+
+test "nothing is planned once everything is resolved" {
+  expect screening_of(2).interpret([passed([0]), failed([0, 1])]).next_round.is_empty()
+}
+
+test "the suspects in a failed pool are split in half, leaving out its cleared members" {
+  results = [failed(numbers(12)), passed([0, 2, 4, 6, 8, 10])]
+  expect screening_of(12).interpret(results).next_round == [[1, 3, 5], [7, 9, 11]]
+}
+
+test "likely faults are tested alone and first, and unlikely ones together" {
+  results = [failed([6, 7]), failed(numbers(12))]
+  expect screening_of(12).interpret(results).next_round
+    == [[6], [7], [0, 1, 2, 3, 4, 5], [8, 9, 10, 11]]
+}
+
+test "a failure that a known fault explains doesn't make the other members suspects" {
+  results = [failed(numbers(12)), passed([4, 5, 6, 7, 8, 9, 10, 11])]
+  expect screening_of(12).interpret(results).next_round == [[0, 1], [2, 3]]
+  expect screening_of(12).interpret(results + [failed([0])]).next_round == [[1, 2, 3]]
+}
+
+test "untested items are pooled by the faults expected, or found if that's more" {
+  screening = Screening<Int>.new(numbers(12), 2, roomy)
+  expect screening.interpret([]).next_round.map(pool => pool.size) == [3, 3, 3, 3]
+  report = screening.interpret([failed([0]), failed([1]), failed([2])])
+  expect report.next_round.map(pool => pool.size) == [2, 2, 2, 2, 1]
+}
+
+test "the limits hold in later rounds too, and the least suspect items wait" {
+  limits = Limits { pools_per_item: 1, max_pool_size: 4, max_pools: 3 }
+  report = Screening<Int>.new(numbers(12), 1, limits).interpret([failed([10, 11])])
+  expect report.next_round == [[10], [11], [0, 1, 2, 3]]
+}

@@ -1,0 +1,85 @@
+// Whole searches, in which a simulated tester runs each round that the package plans.
+
+import pools { Limits, PoolResult, Report, Screening }
+import random
+import ./helpers { failed, numbers, passed, roomy }
+
+data Search { report: Report<Int>, tests: Int, rounds: Int }
+
+fn search(screening: Screening<Int>, faults: [Int], seed: Int) -> Search {
+  faulty = Set.of(faults)
+  var rng = random.new(seed), results = List<PoolResult<Int>>(), rounds = 0
+  var round = screening.first_round(edit rng)
+  loop {
+    rounds += 1
+    for pool in round {
+      results.push(if pool.any(item => faulty.has(item)) { failed(pool) } else { passed(pool) })
+    }
+
+    report = screening.interpret(results)
+    expect report.faulty.all(item => faulty.has(item))
+    expect not report.cleared.any(item => faulty.has(item))
+    if report.next_round.is_empty() { return Search { report, tests: results.size, rounds } }
+    round = report.next_round
+  }
+}
+
+test "every set of faults among eight items is found" {
+  limits = Limits {
+    pools_per_item: each(1, 2),
+    max_pool_size: each(6, 8),
+    max_pools: each(none, 3),
+  }
+
+  screening = Screening<Int>.new(numbers(8), each(0, 2), limits)
+  for mask in 0..256 {
+    faults = numbers(8).filter(item => ((mask >> item) & 1) == 1)
+    done = search(screening, faults, mask)
+    expect done.report.faulty == faults
+    expect done.report.cleared == numbers(8).filter(item => not faults.has(item))
+
+    // Pools of 8 are halved to 4, 2 and 1.
+    if limits.max_pools is none { expect done.rounds <= 4 }
+  }
+}
+
+test "five faults among a thousand take about 62 tests in about three rounds" {
+  screening = Screening<Int>.new(numbers(1000), 5, roomy)
+  var rng = random.new(0), tests = 0, rounds = 0
+  for seed in 1..=100 {
+    faults = rng.sample(numbers(1000), 5).sorted()
+    done = search(screening, faults, seed)
+    expect done.report.faulty == faults
+    tests += done.tests
+    rounds += done.rounds
+  }
+
+  // The long-run mean is 61.5 tests, and a mean of 100 searches strays from it by about 0.5.
+  expect tests <= 63 * 100 and rounds <= 350
+}
+
+test "a wrong guess at the number of faults only costs tests" {
+  var rng = random.new(0)
+  faults = rng.sample(numbers(1000), each(0, 1, 50, 1000)).sorted()
+  done = search(Screening<Int>.new(numbers(1000), each(0, 5, 500), roomy), faults, 1)
+  expect done.report.faulty == faults and done.report.unresolved.is_empty()
+
+  // Pools of 1,000 are halved nine times.
+  expect done.rounds <= 10
+}
+
+test "a tester who answers at random gets an end or a contradiction" (seed: u32) {
+  screening = Screening<Int>.new(numbers(32), 2, Limits { pools_per_item: 2, max_pool_size: 8 })
+  var rng = random.new(seed), results = List<PoolResult<Int>>()
+  var round = screening.first_round(edit rng)
+  for _ in 0..4 {
+    for pool in round {
+      results.push(if rng.chance(0.8) { failed(pool) } else { passed(pool) })
+    }
+
+    report = screening.interpret(results) catch :contradictions(_) { return }
+    round = report.next_round
+  }
+
+  expect round.is_empty()
+}

@@ -11,7 +11,7 @@ pub fn draw<Item: Key + Copy + Owned>(
   pool_count: Size,
   edit rng: Rng,
 ) -> List<List<Item>> {
-  require 1 <= pools_per_item <= pool_count <= items.size * pools_per_item
+  require 1 <= pools_per_item <= pool_count <= items.size * pools_per_item <= 1 << 56
 
   claim result.size == pool_count
   claim every pool in result {

@@ -145,6 +145,8 @@ fn lower_caps<Item: Key + Copy + Owned>(edit caps: Caps<Item>, members: [Item], 
 }
 
 fn cap_of<Item: Key + Copy + Owned>(caps: Caps<Item>, item: Item) -> Positive {
+  proved require caps.has(item)
+
   caps.get(item) else panic("every unresolved item has a cap")
 }
 

@@ -3,6 +3,8 @@
 
 pub module
 
+must not panic
+
 import random { Rng }
 import ./contradictions { is_genuine }
 import ./decode { Verdicts }

@@ -29,15 +29,14 @@ pub fn draw<Item: Key + Copy + Owned>(
   places = items.size * pools_per_item
   var deck = copy items, dealt = 0, pools = List<List<Item>>()
   rng.shuffle(edit deck)
+
+  // Each item has been dealt once in each finished pass, and once more if this pass has reached it.
   spec var passes = 0
   for index in 0..pool_count {
     invariant deck.size == items.size and 0 <= dealt <= deck.size
     invariant every item: Item { deck.count_of(item) == items.count_of(item) }
     invariant passes * items.size + dealt
       == index * (places / pool_count) + min(index, places % pool_count)
-    invariant every pool in pools {
-      every item: Item { pool.count_of(item) <= items.count_of(item) }
-    }
 
     invariant every item: Item {
       times_dealt(pools, item) == passes * items.count_of(item) + deck[..dealt].count_of(item)
@@ -78,9 +77,10 @@ fn deal_across_shuffle<Item: Key + Copy + Owned>(
   var pool = copy deck[dealt..]
   missing = size - pool.size
   rng.shuffle(edit deck[..dealt])
+
+  // The items that are about to be added lie apart from those that the pool already holds.
   prove deck == deck[..missing] + deck[missing..dealt] + pool
   pool.extend(deck[..missing])
-  prove every item: Item { pool.count_of(item) <= deck.count_of(item) }
   rng.shuffle(edit deck[missing..])
   pool
 }

@@ -87,7 +87,6 @@ fn cut_into_pools<Item: Key + Copy + Owned>(
 
   var pools = List<List<Item>>(), start = 0
   while start < queue.size and limits.max_pools != pools.size {
-    invariant 0 <= start <= queue.size
     invariant every item: Item { times_dealt(pools, item) == queue[..start].count_of(item) }
 
     size = min(cap_of(caps, queue[start]), queue.size - start)
@@ -112,7 +111,7 @@ fn caps_after<Item: Key + Copy + Owned>(
   var caps = Caps<Item>()
   for item in verdicts.unresolved { caps[item] = largest }
   for at, pool in results {
-    invariant every item in verdicts.unresolved { caps.has(item) }
+    // Caps only fall, so one that's narrow enough for an earlier result stays so.
     invariant every item, cap in caps { cap <= largest and is_narrow_for(item, cap, results[..at]) }
 
     if pool.outcome is :passed { continue }

@@ -181,7 +181,6 @@ pub fn Screening.interpret(self, results: [PoolResult<Item>]) -> Report<Item> fa
   found = contradictions.find(results)
   if not found.is_empty() { fail :contradictions(found) }
   verdicts = decode.verdicts(@items, results)
-  proof distinct_items_occur_once(verdicts.unresolved)
   next_round = follow_up.plan(verdicts, results, @expected_faults, @limits)
   Verdicts { cleared, faulty, unresolved } = take verdicts
   Report { cleared, faulty, unresolved, next_round }

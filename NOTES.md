@@ -15,3 +15,16 @@
 4. No item is lost: each is cleared, faulty or unresolved, and only one of those.
 5. If my results contradict each other I'm told which ones, and otherwise I'm not.
 6. The next round spends tests only on unresolved items, and following the rounds settles them all.
+
+## Other rules that a user would notice
+- The first round aims for half a fault in each pool, which is 2 × `expected_faults` ×
+  `pools_per_item` pools. It has more if the limits need them, and fewer if `max_pools` says so or
+  some would be empty.
+- Any expected count is accepted, from 0 to more than there are items. With no items there are no pools.
+- A first-round pool lists its members in a random order. The three verdicts keep the items' order.
+- Later rounds use no random numbers, so the same results give the same next round.
+- If a later round would exceed `max_pools`, the least suspect items wait for the one after.
+- A member that's listed twice in a result is one item. An empty pool may pass, but one that fails
+  is a contradiction.
+- A contradiction names only the latest pass for each member, so removing one may bring up another.
+- An unknown item is reported before any contradiction.

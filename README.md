@@ -1,3 +1,88 @@
 # pools
 
-A Stet package that finds a few faulty items among many, by testing them in random overlapping pools.
+A Stet package that finds a few faulty items among many by testing them in groups, where a group
+fails if any member is bad. It draws random overlapping pools, works out from your results which
+items are cleared, certainly faulty or unresolved, and plans the next round. Five faults among a
+thousand items take about 62 tests in about three rounds, with the limits below.
+
+## Using it
+Add it to your program with `stet add PATH/TO/THIS/FOLDER lab/pools`.
+
+```stet
+import lab/pools { Limits, PoolResult, Screening }
+import random
+
+// Your own test goes here.
+fn has_fault(pool: [Int]) -> Bool { pool.any(part => part % 200 == 7) }
+
+fn main() {
+  parts = List.filled_by(1000, number => number)
+  limits = Limits { pools_per_item: 4, max_pool_size: 100 }
+  screening = Screening<Int>.new(parts, expected_faults: 5, limits: limits)
+
+  var rng = random.new(1), results = List<PoolResult<Int>>()
+  var round = screening.first_round(edit rng)
+  while not round.is_empty() {
+    for pool in round {
+      outcome: pools.Outcome = if has_fault(pool) { :failed } else { :passed }
+      results.push(PoolResult { members: pool, outcome })
+    }
+
+    round = screening.interpret(results).next_round
+  }
+
+  Console.print("{screening.interpret(results).faulty}")  // [7, 207, 407, 607, 807]
+}
+```
+
+An item can be a number, a Text or any other value that can be a Map's key. demo/main.stet is a
+longer example, which also handles a contradiction.
+
+| Call | What it does |
+|-|-|
+| `Screening.new(items, expected_faults, limits)` | Checks the setup. It fails with `:duplicate_item`, with `:too_few_pools`, which says how many are needed, or with `:too_large` if the pools would have over 2^56 members. |
+| `first_round(edit rng)` | Draws the first pools. The same random numbers give the same pools. |
+| `interpret(results)` | Takes all your results so far, and returns `cleared`, `faulty`, `unresolved` and `next_round`. It fails with `:contradictions`, or with `:unknown_item` if a result names something that isn't one of the items. |
+
+| Limit | What it means |
+|-|-|
+| `pools_per_item` | How many pools each item enters in the first round. 3 or 4 suits most searches. A higher number spends more tests up front, to save rounds. If `max_pool_size` is far below items ÷ expected faults, 1 or 2 is cheaper. |
+| `max_pool_size` | The most items in one pool. |
+| `max_pools` | The most pools in one round, such as the wells of a plate. It's optional. |
+
+Each limit is a `Positive` and `expected_faults` is a `Size`. Check a number from outside with
+`Positive.of(n)` or `Size.of(n)`, since one that's out of range would panic in your code.
+
+- **The expected count only sizes the pools.** A wrong guess costs tests, and never changes a verdict.
+  If most items are faulty, pooling takes more tests than trying each one.
+- **You keep the results.** Leave out a pool that was spilled, or add tests of your own.
+- **A contradiction** gives the positions in your list of a failed pool, and of passed pools that
+  cover all its members. Test those again, replace or remove the wrong result, and call `interpret`
+  again. There are no verdicts until then.
+- **Tests are taken at their word.** A wrong result that contradicts no other can't be noticed, and
+  can give a wrong verdict. So can a fault that only shows when two items are together.
+
+## What's proved
+- A setup is refused only if it repeats an item, is too large, or can't fit in `max_pools`.
+- In the first round, every item enters exactly the requested number of distinct pools, and the
+  pools' sizes differ by at most one. In no round is a pool empty or overfilled, or `max_pools`
+  exceeded.
+- An item is cleared exactly when it was in a pool that passed, and faulty exactly when it's the sole
+  uncleared member of a failed pool. The rest are unresolved, and no item gets two verdicts.
+- If your results are true, they're accepted, no faulty item is cleared and no good one is blamed.
+- Results that no set of faults could give are refused. Every failed pool whose members are all
+  cleared is reported, with passes that do cover it.
+- The next round has only unresolved items, each in one pool, and leaves none out unless it has
+  reached `max_pools`. It's empty only when nothing is unresolved. Each of its pools is at most half
+  the size of any failed pool that a member was in, or is a single item.
+- No call panics, short of running out of memory.
+
+The claims are checked for items that are Texts, and the absence of panics for Ints too. Both assume
+that the standard library works. proved.stet has the claims that speak of real faults.
+
+## What's only tested
+- That repeating the rounds ends with every fault found, and how many tests and rounds it takes.
+- That an item stays unresolved only if the results leave it in doubt.
+- That the first round is well mixed, and that later rounds test the likeliest faults first.
+- The numbers in `:too_few_pools`, `:duplicate_item` and `:unknown_item`, and the errors' wording.
+- A search of a million items with 5,000 faults, which takes a few seconds.

@@ -73,8 +73,9 @@ Each limit is a `Positive` and `expected_faults` is a `Size`. Check a number fro
 - Results that no set of faults could give are refused. Every failed pool whose members are all
   cleared is reported, with passes that do cover it.
 - The next round has only unresolved items, each in one pool, and leaves none out unless it has
-  reached `max_pools`. It's empty only when nothing is unresolved. Each of its pools is at most half
-  the size of any failed pool that a member was in, or is a single item.
+  reached `max_pools`. It's empty only when nothing is unresolved. Each of its pools is a single item,
+  or at most half the size of any failed pool that a member was in. That size counts a repeated
+  member once, and leaves out the cleared ones unless a known fault explains the failure.
 - No call panics, short of running out of memory.
 
 The claims are checked for items that are Texts, and the absence of panics for Ints too. Both assume

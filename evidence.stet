@@ -34,3 +34,27 @@ pub spec fn is_contradicted<Item: Key + Copy + Owned>(
 ) -> Bool {
   pool.outcome is :failed and every member in pool.members { is_cleared(results, member) }
 }
+
+// The same items, each listed once.
+pub spec fn distinct<Item: Exact>(members: [Item]) -> [Item] {
+  claim result.all_distinct(item => item)
+  claim every item in result { members.has(item) }
+  claim every member in members { result.has(member) }
+
+  last = members.last() else return []
+  before = distinct(members[..members.size - 1])
+  if before.has(last) { before } else { before + [last] }
+}
+
+// The items that a failure's suspicion is spread over, which are its uncleared members. If a known
+// fault explains it, those are no likelier to be faulty than the rest, so every member counts.
+pub spec fn suspects_in<Item: Key + Copy + Owned>(
+  results: [PoolResult<Item>],
+  pool: PoolResult<Item>,
+) -> [Item] {
+  if any member in pool.members { is_sole_suspect(results, member) } {
+    distinct(pool.members)
+  } else {
+    distinct(pool.members).filter(member => not is_cleared(results, member))
+  }
+}

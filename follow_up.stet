@@ -3,14 +3,14 @@
 
 import ./decode { Verdicts }
 import ./design { times_dealt }
-import ./evidence { PoolResult }
+import ./evidence { PoolResult, distinct, is_cleared, is_sole_suspect, suspects_in }
 import ./limits { Limits, Positive }
 
 // Maps each unresolved item to the size of the largest pool that it may join.
 type Caps<Item: Key + Copy + Owned> = Map<Item, Positive>
 
-// Whether the pool is at most half the size of each failed pool that one of its members was in. If
-// it passes it clears them, and if it fails it halves the search, so the rounds come to an end.
+// Whether the pool is at most half the number of suspects in each failed pool that one of its
+// members was in. If it passes it clears them, and if it fails it halves the search.
 pub spec fn narrows<Item: Key + Copy + Owned>(pool: [Item], results: [PoolResult<Item>]) -> Bool {
   every member in pool { is_narrow_for(member, pool.size, results) }
 }
@@ -20,9 +20,30 @@ spec fn is_narrow_for<Item: Key + Copy + Owned>(
   size: Int,
   results: [PoolResult<Item>],
 ) -> Bool {
-  every earlier in results {
-    if earlier.outcome is :failed and earlier.members.has(item) {
-      size <= max(earlier.members.size / 2, 1)
+  every earlier in results { halves(results, earlier, item, size) }
+}
+
+spec fn halves<Item: Key + Copy + Owned>(
+  results: [PoolResult<Item>],
+  earlier: PoolResult<Item>,
+  item: Item,
+  size: Int,
+) -> Bool {
+  if earlier.outcome is :failed and earlier.members.has(item) {
+    size <= max(suspects_in(results, earlier).size / 2, 1)
+  }
+}
+
+// Whether each member of each pool has the verdict that the results give it.
+spec fn are_verdicts_on<Item: Key + Copy + Owned>(
+  verdicts: Verdicts<Item>,
+  results: [PoolResult<Item>],
+) -> Bool {
+  every pool in results {
+    every member in pool.members {
+      verdicts.faulty.has(member) == is_sole_suspect(results, member)
+        and verdicts.unresolved.has(member)
+          == (not is_cleared(results, member) and not is_sole_suspect(results, member))
     }
   }
 }
@@ -34,6 +55,7 @@ pub fn plan<Item: Key + Copy + Owned>(
   limits: Limits,
 ) -> List<List<Item>> {
   proved require every item in verdicts.unresolved { verdicts.unresolved.count_of(item) == 1 }
+  proved require are_verdicts_on(verdicts, results)
 
   claim every pool in result {
     1 <= pool.size <= limits.max_pool_size and narrows(pool, results)
@@ -104,6 +126,8 @@ fn caps_after<Item: Key + Copy + Owned>(
   verdicts: Verdicts<Item>,
   largest: Positive,
 ) -> Caps<Item> {
+  proved require are_verdicts_on(verdicts, results)
+
   claim every item in verdicts.unresolved { result.has(item) }
   claim every item, cap in result { cap <= largest and is_narrow_for(item, cap, results) }
 
@@ -112,22 +136,47 @@ fn caps_after<Item: Key + Copy + Owned>(
   for item in verdicts.unresolved { caps[item] = largest }
   for at, pool in results {
     // Caps only fall, so one that's narrow enough for an earlier result stays so.
-    invariant every item, cap in caps { cap <= largest and is_narrow_for(item, cap, results[..at]) }
+    invariant every item, cap in caps {
+      cap <= largest and every earlier in results[..at] { halves(results, earlier, item, cap) }
+    }
+
+    invariant every item: Item { caps.has(item) == verdicts.unresolved.has(item) }
 
     if pool.outcome is :passed { continue }
+    in_doubt = pool.members.filter(member => caps.has(member))
+    if in_doubt.is_empty() { continue }
 
     // A failure that a known fault explains casts no suspicion on the other members.
     is_explained = pool.members.any(member => faulty.has(member))
-    suspects = if is_explained {
-      pool.members.size
-    } else {
-      pool.members.count(member => caps.has(member))
-    }
+    suspects = count_distinct(if is_explained { pool.members } else { in_doubt })
+    proof same_items_same_count(
+      distinct(if is_explained { pool.members } else { in_doubt }),
+      suspects_in(results, pool),
+    )
 
-    lower_caps(edit caps, pool.members, half(suspects))
+    lower_caps(edit caps, in_doubt, half(suspects))
   }
 
   caps
+}
+
+// A member that's listed twice is still one item.
+fn count_distinct<Item: Key + Copy + Owned>(members: [Item]) -> Size {
+  claim result == distinct(members).size
+
+  different = Set.of(members)
+  proof same_items_same_count(different.keys(), distinct(members))
+  different.size
+}
+
+proof fn same_items_same_count<Item: Exact>(a: [Item], b: [Item]) {
+  require a.all_distinct(item => item), b.all_distinct(item => item)
+  require (every item in a { b.has(item) }), (every item in b { a.has(item) })
+
+  claim a.size == b.size
+
+  pigeonhole(a, item => item, b)
+  pigeonhole(b, item => item, a)
 }
 
 fn lower_caps<Item: Key + Copy + Owned>(edit caps: Caps<Item>, members: [Item], most: Positive) {

@@ -10,6 +10,17 @@ test "the suspects in a failed pool are split in half, leaving out its cleared m
   expect screening_of(12).interpret(results).next_round == [[1, 3, 5], [7, 9, 11]]
 }
 
+test "a member that's listed twice is one suspect" {
+  failure = each(failed([0, 1]), failed([0, 1, 0, 1]), failed([0, 1, 2, 3, 0, 1]))
+  expect screening_of(4).interpret([passed([2, 3]), failure]).next_round == [[0], [1]]
+}
+
+test "a member that's listed twice counts once in a failure that a known fault explains" {
+  failure = each(failed([0, 1, 2]), failed([0, 1, 2, 2]), failed([0, 0, 1, 2]))
+  results = [failed([2]), passed([3, 4, 5, 6, 7]), failure]
+  expect screening_of(8).interpret(results).next_round == [[0], [1]]
+}
+
 test "likely faults are tested alone and first, and unlikely ones together" {
   results = [failed([6, 7]), failed(numbers(12))]
   expect screening_of(12).interpret(results).next_round

@@ -27,4 +27,4 @@
 - A member that's listed twice in a result is one item. An empty pool may pass, but one that fails
   is a contradiction.
 - A contradiction names only the latest pass for each member, so removing one may bring up another.
-- An unknown item is reported before any contradiction.
+- An unknown item is reported before any contradiction. If there are several, the first is named.

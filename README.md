@@ -70,6 +70,8 @@ Each limit is a `Positive` and `expected_faults` is a `Size`. Check a number fro
 - An item is cleared exactly when it was in a pool that passed, and faulty exactly when it's the sole
   uncleared member of a failed pool. The rest are unresolved, and no item gets two verdicts.
 - If your results are true, they're accepted, no faulty item is cleared and no good one is blamed.
+- If the results name something that isn't an item, you're given the position of the first such
+  member, even if they also contradict each other.
 - Results that no set of faults could give are refused. Every failed pool whose members are all
   cleared is reported, with passes that do cover it.
 - The next round has only unresolved items, each in one pool, and leaves none out unless it has
@@ -85,5 +87,5 @@ that the standard library works. proved.stet has the claims that speak of real f
 - That repeating the rounds ends with every fault found, and how many tests and rounds it takes.
 - That an item stays unresolved only if the results leave it in doubt.
 - That the first round is well mixed, and that later rounds test the likeliest faults first.
-- The numbers in `:too_few_pools`, `:duplicate_item` and `:unknown_item`, and the errors' wording.
+- The numbers in `:too_few_pools` and `:duplicate_item`, and the errors' wording.
 - A search of a million items with 5,000 faults, which takes a few seconds.

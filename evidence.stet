@@ -4,6 +4,27 @@ pub type Outcome = passed | failed
 
 pub data PoolResult<Item: Key + Copy + Owned> { members: List<Item>, outcome: Outcome }
 
+pub spec fn names_only<Item: Key + Copy + Owned>(
+  results: [PoolResult<Item>],
+  items: [Item],
+) -> Bool {
+  every pool in results {
+    every member in pool.members { items.has(member) }
+  }
+}
+
+// Whether results[position].members[member] is the first member that isn't one of the items.
+pub spec fn is_first_unknown<Item: Key + Copy + Owned>(
+  results: [PoolResult<Item>],
+  items: [Item],
+  position: Int,
+  member: Int,
+) -> Bool {
+  0 <= position < results.size
+    and names_only(results[..position], items)
+    and results[position].members.find_where(item => not items.has(item)) == member
+}
+
 pub spec fn is_cleared<Item: Key + Copy + Owned>(results: [PoolResult<Item>], item: Item) -> Bool {
   any pool in results { pool.outcome is :passed and pool.members.has(item) }
 }

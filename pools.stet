@@ -9,7 +9,7 @@ import random { Rng }
 import ./contradictions { is_genuine }
 import ./decode { Verdicts }
 import ./design
-import ./evidence { is_cleared, is_contradicted, is_sole_suspect }
+import ./evidence { is_cleared, is_contradicted, is_first_unknown, is_sole_suspect, names_only }
 import ./follow_up { narrows }
 import ./limits
 
@@ -138,11 +138,13 @@ proof fn distinct_items_occur_once<Item: Exact>(items: [Item]) {
 // Takes all the results so far, from every round and in any order. They needn't be complete, or
 // come from pools that this package drew.
 pub fn Screening.interpret(self, results: [PoolResult<Item>]) -> Report<Item> fails ResultsError {
-  spec are_all_known = every pool in results {
-    every member in pool.members { @items.has(member) }
-  }
+  spec are_all_known = names_only(results, @items)
 
   claim succeeds == (are_all_known and every pool in results { not is_contradicted(results, pool) })
+  claim if not are_all_known {
+    fails :unknown_item(position, member) and is_first_unknown(results, @items, position, member)
+  }
+
   claim if are_all_known and fails {
     fails :contradictions(found)
       and (every each in found { is_genuine(results, each) })
@@ -188,8 +190,9 @@ pub fn Screening.interpret(self, results: [PoolResult<Item>]) -> Report<Item> fa
 
 fn refuse_unknown_items<Item: Key + Copy + Owned>(items: [Item], results: [PoolResult<Item>])
     fails ResultsError {
-  claim succeeds == every pool in results {
-    every member in pool.members { items.has(member) }
+  claim succeeds == names_only(results, items)
+  claim if fails {
+    fails :unknown_item(position, member) and is_first_unknown(results, items, position, member)
   }
 
   known = Set.of(items)

@@ -1,18 +1,13 @@
 // Claims about the harm that must never happen. They're worded in terms of which items are really
 // faulty, and use none of the decoder's rules. Callers can't import this module.
 
+import ./evidence { names_only }
 import ./pools { PoolResult, Screening }
 
 // Whether a tester who never errs would give these results, if these were the faulty items.
 spec fn is_explained_by(results: [PoolResult<Text>], faults: [Text]) -> Bool {
   every pool in results {
     (pool.outcome is :failed) == any member in pool.members { faults.has(member) }
-  }
-}
-
-spec fn names_only(results: [PoolResult<Text>], items: [Text]) -> Bool {
-  every pool in results {
-    every member in pool.members { items.has(member) }
   }
 }
 

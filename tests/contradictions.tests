@@ -23,6 +23,16 @@ test "an empty pool can pass, as a blank control does, but can't fail" {
   ])
 }
 
+test "an unknown item is reported before any contradiction, even an earlier one" {
+  stranger = each(passed([1, 7]), failed([1, 7]))
+  screening = screening_of(2)
+  expect screening.interpret([passed([0]), failed([0]), stranger]) fails :unknown_item(2, 1)
+  expect screening.interpret([stranger, passed([0]), failed([0])]) fails :unknown_item(0, 1)
+
+  // Here the contradiction is about the stranger itself.
+  expect screening.interpret([failed([7]), passed([7])]) fails :unknown_item(0, 0)
+}
+
 test "more faults than were expected is no contradiction" {
   expect screening_of(3).interpret([failed([0]), failed([1]), failed([2])]).faulty == [0, 1, 2]
 }

@@ -31,3 +31,12 @@ test "a result that names a stranger is refused" {
   expect screening_of(3).interpret([passed([0]), failed([1, 2, 7])]) fails :unknown_item(1, 2)
   expect "{ResultsError.unknown_item(1, 2)}" == "member 2 of result 1 isn't one of the items"
 }
+
+test "the first stranger is the one that's reported, wherever it is" {
+  position = each(0..3)
+  member = each(0..3)
+  var results = [passed([0, 0, 1]), failed([2, 1, 0]), passed([1, 1, 0]), failed([8])]
+  results[position].members[member] = 7
+  results[position].members.push(9)
+  expect screening_of(3).interpret(results) fails ResultsError.unknown_item(position, member)
+}

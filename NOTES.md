@@ -17,6 +17,7 @@
 6. The next round spends tests only on unresolved items, and following the rounds settles them all.
 
 ## Other rules that a user would notice
+- A setup with several problems is refused for its first repeated item, or else for being too large.
 - The first round aims for half a fault in each pool, which is 2 × `expected_faults` ×
   `pools_per_item` pools. It has more if the limits need them, and fewer if `max_pools` says so or
   some would be empty.

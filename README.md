@@ -64,6 +64,8 @@ Each limit is a `Positive` and `expected_faults` is a `Size`. Check a number fro
 
 ## What's proved
 - A setup is refused only if it repeats an item, is too large, or can't fit in `max_pools`.
+  `:duplicate_item` gives both positions of the first repeat, and `:too_few_pools` gives your
+  `max_pools` and the least that would be accepted.
 - In the first round, every item enters exactly the requested number of distinct pools, and the
   pools' sizes differ by at most one. In no round is a pool empty or overfilled, or `max_pools`
   exceeded.
@@ -87,5 +89,5 @@ that the standard library works. proved.stet has the claims that speak of real f
 - That repeating the rounds ends with every fault found, and how many tests and rounds it takes.
 - That an item stays unresolved only if the results leave it in doubt.
 - That the first round is well mixed, and that later rounds test the likeliest faults first.
-- The numbers in `:too_few_pools` and `:duplicate_item`, and the errors' wording.
+- The errors' wording.
 - A search of a million items with 5,000 faults, which takes a few seconds.

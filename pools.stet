@@ -85,6 +85,22 @@ pub fn Screening.new(items: [Item], expected_faults: Size, limits: Limits) -> Sc
     result.items == items and result.expected_faults == expected_faults and result.limits == limits
   }
 
+  claim if not items.all_distinct(item => item) {
+    fails :duplicate_item(first, second) and is_first_repeat(items, first, second)
+  }
+
+  claim if items.all_distinct(item => item) and not limits.can_count(items.size) {
+    fails :too_large
+  }
+
+  // The number that's needed would be accepted as max_pools, and one fewer wouldn't.
+  claim if fails and items.all_distinct(item => item) and limits.can_count(items.size) {
+    fails :too_few_pools(needed, allowed)
+      and limits.max_pools == allowed
+      and limits.have_room(items.size, needed)
+      and not limits.have_room(items.size, needed - 1)
+  }
+
   refuse_duplicates(items)
   if not limits.can_count(items.size) { fail :too_large }
   needed = limits.fewest_pools(items.size)
@@ -93,9 +109,18 @@ pub fn Screening.new(items: [Item], expected_faults: Size, limits: Limits) -> Sc
   Screening { items, expected_faults, limits }
 }
 
+spec fn is_first_repeat<Item: Exact>(items: [Item], first: Int, second: Int) -> Bool {
+  0 <= first < second < items.size
+    and items[first] == items[second]
+    and items[..second].all_distinct(item => item)
+}
+
 // Two items that are equal would share one verdict, though only one of them might be faulty.
 fn refuse_duplicates<Item: Key + Copy + Owned>(items: [Item]) fails SetupError {
   claim succeeds == items.all_distinct(item => item)
+  claim if fails {
+    fails :duplicate_item(first, second) and is_first_repeat(items, first, second)
+  }
 
   var positions = Map<Item, Size>()
   for second, item in items {

@@ -80,13 +80,18 @@ Each limit is a `Positive` and `expected_faults` is a `Size`. Check a number fro
   reached `max_pools`. It's empty only when nothing is unresolved. Each of its pools is a single item,
   or at most half the size of any failed pool that a member was in. That size counts a repeated
   member once, and leaves out the cleared ones unless a known fault explains the failure.
+- Following the rounds comes to an end, from any results and with any limits. If your tests are
+  right, it ends with exactly the faulty items found and the rest cleared. If some are wrong, it
+  ends with nothing unresolved or with a contradiction.
+- After the first round, an item is tested at most 1 + log₂ `max_pool_size` times. Without
+  `max_pools`, there are at most that many more rounds.
 - No call panics, short of running out of memory.
 
 The claims are checked for items that are Texts, and the absence of panics for Ints too. Both assume
 that the standard library works. proved.stet has the claims that speak of real faults.
 
 ## What's only tested
-- That repeating the rounds ends with every fault found, and how many tests and rounds it takes.
+- How many tests and rounds a search typically takes, which is far fewer than the proved limit.
 - That an item stays unresolved only if the results leave it in doubt.
 - That the first round is well mixed, and that later rounds test the likeliest faults first.
 - The errors' wording.

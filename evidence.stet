@@ -48,6 +48,13 @@ pub spec fn is_sole_suspect<Item: Key + Copy + Owned>(
   any pool in results { convicts(results, pool, item) }
 }
 
+pub spec fn is_unresolved<Item: Key + Copy + Owned>(
+  results: [PoolResult<Item>],
+  item: Item,
+) -> Bool {
+  not is_cleared(results, item) and not is_sole_suspect(results, item)
+}
+
 // Whether the pool failed, though every one of its members is cleared.
 pub spec fn is_contradicted<Item: Key + Copy + Owned>(
   results: [PoolResult<Item>],

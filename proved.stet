@@ -1,8 +1,15 @@
-// Claims about the harm that must never happen. They're worded in terms of which items are really
-// faulty, and use none of the decoder's rules. Callers can't import this module.
+// Claims about the harm that must never happen. Those on public functions are worded in terms of
+// which items are really faulty, and not the decoder's rules. Callers can't import this module.
 
-import ./evidence { names_only }
-import ./pools { PoolResult, Screening }
+// `claim terminates` would count a panic as an end.
+must not panic
+
+import random { Rng }
+import ./evidence { is_cleared, is_sole_suspect, is_unresolved, names_only }
+import ./pools { PoolResult, Report, ResultsError, Screening }
+import ./progress {
+  a_round_makes_progress, halvings, makes_progress, tests_left, times_tested, total_tests_left,
+}
 
 // Whether a tester who never errs would give these results, if these were the faulty items.
 spec fn is_explained_by(results: [PoolResult<Text>], faults: [Text]) -> Bool {
@@ -49,4 +56,163 @@ pub fn no_item_is_lost(
   report = screening.interpret(results)
   Int(report.cleared.has(item)) + Int(report.faulty.has(item)) + Int(report.unresolved.has(item))
     == Int(screening.items.has(item))
+}
+
+// A whole search with a tester who never errs finds every fault, and clears everything else.
+pub fn a_search_finds_every_fault(
+  screening: Screening<Text>,
+  faults: [Text],
+  edit rng: Rng,
+) -> Report<Text> {
+  claim succeeds and finds_exactly(result, screening.items, faults)
+
+  results = run_tests(screening.first_round(edit rng), 0, faults, [])
+  follow_rounds(screening, results, faults, []).report
+}
+
+spec fn finds_exactly(report: Report<Text>, items: [Text], faults: [Text]) -> Bool {
+  report.faulty == items.filter(item => faults.has(item))
+    and report.cleared == items.filter(item => not faults.has(item))
+}
+
+pub data Search { report: Report<Text>, added: List<PoolResult<Text>>, rounds: Int }
+
+// Runs the rounds that `interpret` plans, starting from any results. The tester gets the outcome
+// wrong for the results whose positions are in `mistakes`, so this covers every possible tester.
+pub fn follow_rounds(
+  screening: Screening<Text>,
+  earlier: [PoolResult<Text>],
+  faults: [Text],
+  mistakes: [Int],
+) -> Search fails ResultsError {
+  spec items = screening.items
+  spec largest = screening.limits.max_pool_size
+  spec is_true = mistakes.is_empty() and is_explained_by(earlier, faults)
+
+  proved require names_only(earlier, screening.items)
+
+  claim terminates
+  claim if fails { fails :contradictions(_) }
+  claim if succeeds { result.report.unresolved.is_empty() }
+  claim if is_true { succeeds and finds_exactly(result.report, items, faults) }
+  claim if succeeds {
+    every item in items { times_tested(result.added, item) <= halvings(largest) }
+  }
+
+  claim if succeeds and screening.limits.max_pools is none { result.rounds <= halvings(largest) }
+
+  var results = copy earlier, added = List<PoolResult<Text>>(), rounds = 0
+  loop {
+    decreases total_tests_left(results, items, largest)
+    invariant names_only(results, items) and rounds <= added.size
+    invariant if is_true { is_explained_by(results, faults) }
+    invariant every item in items {
+      times_tested(added, item) + tests_left(results, item, largest) <= halvings(largest)
+    }
+
+    invariant if screening.limits.max_pools is none {
+      every item in items {
+        if is_unresolved(results, item) {
+          rounds + tests_left(results, item, largest) <= halvings(largest)
+        }
+      }
+    }
+
+    invariant if screening.limits.max_pools is none { rounds <= halvings(largest) }
+
+    later = run_next_round(screening, results, faults, mistakes)
+    if later.is_empty() { break }
+    results.extend(later)
+    added.extend(later)
+    rounds += 1
+  }
+
+  Search { report: last_report(screening, results, faults), added, rounds }
+}
+
+fn run_next_round(
+  screening: Screening<Text>,
+  results: [PoolResult<Text>],
+  faults: [Text],
+  mistakes: [Int],
+) -> List<PoolResult<Text>> fails ResultsError {
+  spec items = screening.items
+  spec largest = screening.limits.max_pool_size
+
+  proved require names_only(results, screening.items)
+
+  claim if fails {
+    fails :contradictions(_) and not is_explained_by(results, faults)
+  }
+
+  claim if succeeds { names_only(result, items) }
+  claim if succeeds and mistakes.is_empty() { is_explained_by(result, faults) }
+  claim if succeeds {
+    result.is_empty() == every item in items { not is_unresolved(results, item) }
+  }
+
+  claim if succeeds and not result.is_empty() { makes_progress(results, result, items, largest) }
+  claim if succeeds and screening.limits.max_pools is none {
+    every item in items {
+      if is_unresolved(results, item) { times_tested(result, item) == 1 }
+    }
+  }
+
+  round = screening.interpret(results).next_round
+  later = run_tests(round, results.size, faults, mistakes)
+  prove every item in items {
+    times_tested(later, item) == round.count(pool => pool.has(item))
+  }
+
+  prove every item in items { times_tested(later, item) <= 1 } by {
+    cases is_unresolved(results, item)
+  }
+
+  proof if not later.is_empty() { a_round_makes_progress(results, later, items, largest) }
+  later
+}
+
+fn last_report(
+  screening: Screening<Text>,
+  results: [PoolResult<Text>],
+  faults: [Text],
+) -> Report<Text> fails ResultsError {
+  proved require names_only(results, screening.items)
+  proved require every item in screening.items { not is_unresolved(results, item) }
+
+  claim if fails { fails :contradictions(_) }
+  claim if succeeds { result.unresolved.is_empty() }
+  claim if is_explained_by(results, faults) {
+    succeeds and finds_exactly(result, screening.items, faults)
+  }
+
+  report = screening.interpret(results)
+  prove if is_explained_by(results, faults) {
+    every item in screening.items {
+      is_sole_suspect(results, item) == faults.has(item)
+        and is_cleared(results, item) != faults.has(item)
+    }
+  }
+
+  proof if is_explained_by(results, faults) {
+    filter_same(screening.items, item => is_sole_suspect(results, item), item => faults.has(item))
+    filter_same(screening.items, item => is_cleared(results, item), item => not faults.has(item))
+  }
+
+  report
+}
+
+fn run_tests(
+  round: [List<Text>],
+  first_position: Size,
+  faults: [Text],
+  mistakes: [Int],
+) -> List<PoolResult<Text>> {
+  claim result.map(pool => pool.members) == round
+  claim if mistakes.is_empty() { is_explained_by(result, faults) }
+
+  List.filled_by(round.size, at => {
+    has_failed = round[at].any(item => faults.has(item)) != mistakes.has(first_position + at)
+    PoolResult { members: round[at], outcome: if has_failed { :failed } else { :passed } }
+  })
 }

@@ -19,6 +19,7 @@ fn search(screening: Screening<Int>, faults: [Int], seed: Int) -> Search {
     report = screening.interpret(results)
     expect report.faulty.all(item => faulty.has(item))
     expect not report.cleared.any(item => faulty.has(item))
+    if screening.limits.max_pools is some(most) { expect report.next_round.size <= most }
     if report.next_round.is_empty() { return Search { report, tests: results.size, rounds } }
     round = report.next_round
   }
@@ -41,6 +42,30 @@ test "every set of faults among eight items is found" {
     // Pools of 8 are halved to 4, 2 and 1.
     if limits.max_pools is none { expect done.rounds <= 4 }
   }
+}
+
+test "every fault among 300 items is found, however few pools a round may have" {
+  limits = Limits { pools_per_item: 1, max_pool_size: 300, max_pools: each(1, 2, 7) }
+  var rng = random.new(0)
+  faults = rng.sample(numbers(300), each(0, 1, 10, 300)).sorted()
+  done = search(Screening<Int>.new(numbers(300), each(0, 10), limits), faults, 1)
+  expect done.report.faulty == faults
+  expect done.report.cleared == numbers(300).filter(item => not faults.has(item))
+}
+
+test "a plate of 24 pools finds five faults among a thousand" {
+  screening = Screening<Int>.new(numbers(1000), 5, Limits { ..roomy, max_pools: 24 })
+  var rng = random.new(0), tests = 0, rounds = 0
+  for seed in 1..=50 {
+    faults = rng.sample(numbers(1000), 5).sorted()
+    done = search(screening, faults, seed)
+    expect done.report.faulty == faults and done.report.unresolved.is_empty()
+    tests += done.tests
+    rounds += done.rounds
+  }
+
+  // The long-run mean is 63 tests, in about five rounds.
+  expect tests <= 66 * 50 and rounds <= 260
 }
 
 test "five faults among a thousand take about 62 tests in about three rounds" {

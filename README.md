@@ -71,6 +71,7 @@ Each limit is a `Positive` and `expected_faults` is a `Size`. Check a number fro
   exceeded.
 - An item is cleared exactly when it was in a pool that passed, and faulty exactly when it's the sole
   uncleared member of a failed pool. The rest are unresolved, and no item gets two verdicts.
+- An item stays unresolved only if the results could be true both with it faulty and with it good.
 - If your results are true, they're accepted, no faulty item is cleared and no good one is blamed.
 - If the results name something that isn't an item, you're given the position of the first such
   member, even if they also contradict each other.
@@ -80,6 +81,7 @@ Each limit is a `Positive` and `expected_faults` is a `Size`. Check a number fro
   reached `max_pools`. It's empty only when nothing is unresolved. Each of its pools is a single item,
   or at most half the size of any failed pool that a member was in. That size counts a repeated
   member once, and leaves out the cleared ones unless a known fault explains the failure.
+- No pool in the next round has an outcome that the results so far already decide.
 - Following the rounds comes to an end, from any results and with any limits. If your tests are
   right, it ends with exactly the faulty items found and the rest cleared. If some are wrong, it
   ends with nothing unresolved or with a contradiction.
@@ -92,7 +94,6 @@ that the standard library works. proved.stet has the claims that speak of real f
 
 ## What's only tested
 - How many tests and rounds a search typically takes, which is far fewer than the proved limit.
-- That an item stays unresolved only if the results leave it in doubt.
 - That the first round is well mixed, and that later rounds test the likeliest faults first.
 - The errors' wording.
 - A search of a million items with 5,000 faults, which takes a few seconds.

@@ -1,7 +1,9 @@
 // Why the rounds come to an end. Each test of an item at least halves the largest pool that it can
 // be put in, whatever the outcome, and a test of the item by itself settles it.
 
-import ./evidence { PoolResult, distinct, is_unresolved, suspects_in }
+import ./evidence {
+  PoolResult, distinct, is_cleared, is_contradicted, is_sole_suspect, is_unresolved, suspects_in,
+}
 import ./follow_up { narrows }
 
 // How often a size can be halved until nothing is left, which is 1 + log2(size), rounded down.
@@ -144,6 +146,31 @@ proof fn a_test_uses_one_up(
   pigeonhole(distinct(tested.members), member => member, tested.members)
   prove largest_pool(results + later, item, max_pool_size) <= before / 2
   halvings_grow(largest_pool(results + later, item, max_pool_size), before / 2)
+}
+
+// A planned pool never holds all the uncleared members of a failed one, so it could pass.
+pub proof fn a_suspect_is_left_out(results: [PoolResult<Text>], planned: [Text]) {
+  require narrows(planned, results), every item in planned { is_unresolved(results, item) }
+  require every pool in results { not is_contradicted(results, pool) }
+
+  claim every pool in results {
+    if pool.outcome is :failed {
+      any member in pool.members { not is_cleared(results, member) and not planned.has(member) }
+    }
+  }
+
+  prove every pool in results {
+    if pool.outcome is :failed {
+      any member in pool.members { not is_cleared(results, member) and not planned.has(member) }
+    }
+  } by {
+    suspects = suspects_in(results, pool)
+    if every member in pool.members { is_cleared(results, member) or planned.has(member) } {
+      prove not any member in pool.members { is_sole_suspect(results, member) }
+      prove suspects.size >= 2
+      pigeonhole(suspects, item => item, planned)
+    }
+  }
 }
 
 proof fn halvings_grow(small: Int, large: Int) {

@@ -8,7 +8,8 @@ import random { Rng }
 import ./evidence { is_cleared, is_sole_suspect, is_unresolved, names_only }
 import ./pools { PoolResult, Report, ResultsError, Screening }
 import ./progress {
-  a_round_makes_progress, halvings, makes_progress, tests_left, times_tested, total_tests_left,
+  a_round_makes_progress, a_suspect_is_left_out, halvings, makes_progress, tests_left, times_tested,
+  total_tests_left,
 }
 
 // Whether a tester who never errs would give these results, if these were the faulty items.
@@ -56,6 +57,77 @@ pub fn no_item_is_lost(
   report = screening.interpret(results)
   Int(report.cleared.has(item)) + Int(report.faulty.has(item)) + Int(report.unresolved.has(item))
     == Int(screening.items.has(item))
+}
+
+// An item stays unresolved only if the results could be true both with it faulty and with it good.
+pub fn unresolved_items_are_in_doubt(
+  screening: Screening<Text>,
+  results: [PoolResult<Text>],
+  item: Text,
+) -> ProofOnly<Bool> {
+  claim if succeeds { result }
+
+  report = screening.interpret(results)
+  with_it = screening.items.filter(other => not report.cleared.has(other))
+  without_it = with_it.filter(other => other != item)
+  prove every pool in results {
+    every member in pool.members { with_it.has(member) != is_cleared(results, member) }
+  }
+
+  prove is_explained_by(results, with_it)
+  prove if report.unresolved.has(item) { is_unresolved(results, item) and with_it.has(item) }
+  prove if report.unresolved.has(item) { is_explained_by(results, without_it) }
+  proof_only(
+    if report.unresolved.has(item) {
+      with_it.has(item)
+        and is_explained_by(results, with_it)
+        and is_explained_by(results, without_it)
+    }
+  )
+}
+
+// No test is planned whose outcome is already known. Some set of faults that would give these
+// results would fail the pool, and another would pass it.
+pub fn no_test_is_wasted(
+  screening: Screening<Text>,
+  results: [PoolResult<Text>],
+  pool: [Text],
+) -> ProofOnly<Bool> {
+  claim if succeeds { result }
+
+  report = screening.interpret(results)
+  failing = screening.items.filter(item => not report.cleared.has(item))
+  passing = failing.filter(item => not pool.has(item))
+  prove if report.next_round.has(pool) {
+    pool.size >= 1 and every item in pool { report.unresolved.has(item) }
+  }
+
+  prove every item in report.unresolved { failing.has(item) }
+  prove if report.next_round.has(pool) { failing.has(pool[0]) }
+  prove if report.next_round.has(pool) {
+    every earlier in results {
+      if earlier.outcome is :failed {
+        any member in earlier.members { not is_cleared(results, member) and not pool.has(member) }
+      }
+    }
+  } by {
+    a_suspect_is_left_out(results, pool)
+  }
+
+  prove every earlier in results {
+    every member in earlier.members { failing.has(member) != is_cleared(results, member) }
+  }
+
+  prove is_explained_by(results, failing)
+  prove if report.next_round.has(pool) { is_explained_by(results, passing) }
+
+  proof_only(
+    if report.next_round.has(pool) {
+      (any member in pool { failing.has(member) })
+        and is_explained_by(results, failing)
+        and is_explained_by(results, passing)
+    }
+  )
 }
 
 // A whole search with a tester who never errs finds every fault, and clears everything else.

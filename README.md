@@ -76,7 +76,7 @@ Each limit is a `Positive` and `expected_faults` is a `Size`. Check a number fro
 - If the results name something that isn't an item, you're given the position of the first such
   member, even if they also contradict each other.
 - Results that no set of faults could give are refused. Every failed pool whose members are all
-  cleared is reported, with passes that do cover it.
+  cleared is reported once, with the latest pass for each member and no others.
 - The next round has only unresolved items, each in one pool, and leaves none out unless it has
   reached `max_pools`. It's empty only when nothing is unresolved. Each of its pools is a single item,
   or at most half the size of any failed pool that a member was in. That size counts a repeated
@@ -95,5 +95,5 @@ that the standard library works. proved.stet has the claims that speak of real f
 ## What's only tested
 - How many tests and rounds a search typically takes, which is far fewer than the proved limit.
 - That the first round is well mixed, and that later rounds test the likeliest faults first.
-- The errors' wording.
+- The errors' wording, and that contradictions and their passes are listed in the results' order.
 - A search of a million items with 5,000 faults, which takes a few seconds.

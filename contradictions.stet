@@ -25,6 +25,29 @@ pub spec fn is_genuine<Item: Key + Copy + Owned>(
     }
 }
 
+// Whether the passes are just the latest one for each member, which leaves the caller few to check.
+pub spec fn names_latest_passes<Item: Key + Copy + Owned>(
+  results: [PoolResult<Item>],
+  contradiction: Contradiction,
+) -> Bool {
+  contradiction.failed < results.size
+    and (every at in contradiction.passed {
+      any member in results[contradiction.failed].members { is_latest_pass(results, at, member) }
+    })
+    and every member in results[contradiction.failed].members {
+      any at in contradiction.passed { is_latest_pass(results, at, member) }
+    }
+}
+
+spec fn is_latest_pass<Item: Key + Copy + Owned>(
+  results: [PoolResult<Item>],
+  at: Int,
+  item: Item,
+) -> Bool {
+  clears(results, at, item)
+    and every later in at + 1..results.size { not clears(results, later, item) }
+}
+
 spec fn clears<Item: Key + Copy + Owned>(results: [PoolResult<Item>], at: Int, item: Item) -> Bool {
   0 <= at < results.size and results[at].outcome is :passed and results[at].members.has(item)
 }
@@ -32,6 +55,8 @@ spec fn clears<Item: Key + Copy + Owned>(results: [PoolResult<Item>], at: Int, i
 // Returns a contradiction for each failed pool whose members are all cleared.
 pub fn find<Item: Key + Copy + Owned>(results: [PoolResult<Item>]) -> List<Contradiction> {
   claim every found in result { is_genuine(results, found) }
+  claim every found in result { names_latest_passes(results, found) }
+  claim result.all_distinct(found => found.failed)
   claim every at, pool in results {
     is_contradicted(results, pool) == any found in result { found.failed == at }
   }
@@ -51,14 +76,26 @@ pub fn find<Item: Key + Copy + Owned>(results: [PoolResult<Item>]) -> List<Contr
 // to show a contradiction, and leaves the caller fewer pools to test again.
 fn latest_passes<Item: Key + Copy + Owned>(results: [PoolResult<Item>]) -> Map<Item, Size> {
   claim every item: Item { result.has(item) == is_cleared(results, item) }
-  claim every item, at in result { clears(results, at, item) }
+  claim every item, at in result { is_latest_pass(results, at, item) }
 
   var cleared_by = Map<Item, Size>()
   for at, pool in results {
+    invariant every item: Item { cleared_by.has(item) == is_cleared(results[..at], item) }
     invariant every item, pass in cleared_by { clears(results, pass, item) }
+    invariant every item, pass in cleared_by {
+      every later in pass + 1..at { not clears(results, later, item) }
+    }
 
     if pool.outcome is :passed {
-      for member in pool.members { cleared_by[member] = at }
+      spec before = cleared_by
+      for done, member in pool.members {
+        invariant every item: Item {
+          cleared_by.get(item)
+            == if pool.members[..done].has(item) { some(at) } else { before.get(item) }
+        }
+
+        cleared_by[member] = at
+      }
     }
   }
 

@@ -6,7 +6,7 @@ pub module
 must not panic
 
 import random { Rng }
-import ./contradictions { is_genuine }
+import ./contradictions { is_genuine, names_latest_passes }
 import ./decode { Verdicts }
 import ./design
 import ./evidence { is_cleared, is_contradicted, is_first_unknown, is_sole_suspect, names_only }
@@ -172,7 +172,10 @@ pub fn Screening.interpret(self, results: [PoolResult<Item>]) -> Report<Item> fa
 
   claim if are_all_known and fails {
     fails :contradictions(found)
-      and (every each in found { is_genuine(results, each) })
+      and (every each in found {
+        is_genuine(results, each) and names_latest_passes(results, each)
+      })
+      and found.all_distinct(each => each.failed)
       and every at, pool in results {
         is_contradicted(results, pool) == any each in found { each.failed == at }
       }

@@ -1,6 +1,7 @@
 // Compares the verdicts with a model that shares no rule with the code. It tries every set of
 // faults, and keeps the ones that would have given the results.
 
+import pools { Contradiction, ResultsError }
 import ./helpers { failed, numbers, passed, screening_of }
 
 const item_count = 5
@@ -10,6 +11,24 @@ type Mask = Int where 0 <= it < 32
 
 fn has(mask: Int, item: Int) -> Bool { ((mask >> item) & 1) == 1 }
 fn items_in(mask: Int) -> List<Int> { numbers(item_count).filter(item => has(mask, item)) }
+
+// Goes back through the passes, and names each one that clears a member that no later one did.
+fn contradictions_in(tests: [(Mask, Bool)]) -> List<Contradiction> {
+  var found = List<Contradiction>()
+  for at, (pool, has_failed) in tests {
+    var uncleared: Int = pool, passes = List<Size>()
+    for other_at, (other, other_has_failed) in reverse tests {
+      if not other_has_failed and (uncleared & other) != 0 {
+        passes.insert(0, other_at)
+        uncleared &= ~other
+      }
+    }
+
+    if has_failed and uncleared == 0 { found.push(Contradiction { failed: at, passed: passes }) }
+  }
+
+  found
+}
 
 fn compare_with_model(tests: [(Mask, Bool)]) {
   possible = numbers(32).filter(faults => {
@@ -22,7 +41,7 @@ fn compare_with_model(tests: [(Mask, Bool)]) {
 
   screening = screening_of(item_count)
   if possible.is_empty() {
-    expect screening.interpret(results) fails :contradictions(_)
+    expect screening.interpret(results) fails ResultsError.contradictions(contradictions_in(tests))
     return
   }
 

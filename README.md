@@ -69,6 +69,8 @@ Each limit is a `Positive` and `expected_faults` is a `Size`. Check a number fro
 - In the first round, every item enters exactly the requested number of distinct pools, and the
   pools' sizes differ by at most one. In no round is a pool empty or overfilled, or `max_pools`
   exceeded.
+- The first round has 2 × `expected_faults` × `pools_per_item` pools, or the nearest number that the
+  limits allow with none empty.
 - An item is cleared exactly when it was in a pool that passed, and faulty exactly when it's the sole
   uncleared member of a failed pool. The rest are unresolved, and no item gets two verdicts.
 - An item stays unresolved only if the results could be true both with it faulty and with it good.

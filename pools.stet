@@ -148,6 +148,14 @@ pub fn Screening.first_round(self, edit rng: Rng) -> List<List<Item>> {
 
   claim @limits.allow_round_of(result.size)
 
+  // There's half a fault for each pool, unless the limits or the number of items rule that out.
+  spec aim = 2 * @expected_faults * @limits.pools_per_item
+
+  claim if result.size > aim { not @limits.have_room(@items.size, result.size - 1) }
+  claim if result.size < aim {
+    @limits.max_pools == result.size or result.size == @items.size * @limits.pools_per_item
+  }
+
   if @items.is_empty() { return [] }
   pool_count = @limits.first_pool_count(@items.size, @expected_faults)
   proof distinct_items_occur_once(@items)

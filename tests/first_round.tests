@@ -28,6 +28,18 @@ test "a first round keeps to any limits that can be met, and the others are refu
   if limits.max_pools is some(most) { expect round.size <= most }
 }
 
+fn first_round_from(seed: Int) -> List<List<Int>> {
+  var rng = random.new(seed)
+  Screening<Int>.new(numbers(1000), 5, roomy).first_round(edit rng)
+}
+
+test "the caller's random numbers decide the pools, and the order of their members" {
+  expect first_round_from(1) == first_round_from(1)
+  expect first_round_from(1).map(pool => pool.sorted())
+    != first_round_from(2).map(pool => pool.sorted())
+  expect not first_round_from(1).any(pool => pool.is_sorted())
+}
+
 test "a refusal says how many pools are needed" {
   limits = Limits { pools_per_item: 3, max_pool_size: 32, max_pools: 93 }
   expect Screening<Int>.new(numbers(1000), 5, limits) fails :too_few_pools(94, 93)

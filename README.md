@@ -96,6 +96,9 @@ that the standard library works. proved.stet has the claims that speak of real f
 
 ## What's only tested
 - How many tests and rounds a search typically takes, which is far fewer than the proved limit.
-- That the first round is well mixed, and that later rounds test the likeliest faults first.
+- That the first round is well mixed, and that the same random numbers give the same pools.
+- That later pools are as large as they may be, that the likeliest faults come first, and that the
+  least suspect items are the ones that wait. These are compared with a slow model.
+- That repeating or reordering results, or their members, doesn't change the next round.
 - The errors' wording, and that contradictions and their passes are listed in the results' order.
 - A search of a million items with 5,000 faults, which takes a few seconds.

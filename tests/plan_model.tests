@@ -1,0 +1,102 @@
+// Compares the next round with a slow model. The claims say how large a pool may be, and this also
+// fixes how large it is, which items come first and which wait.
+
+import pools { Limits, PoolResult, Report, Screening }
+import random { Rng }
+import ./helpers { failed, numbers, passed }
+
+const item_count = 24
+
+// It takes the verdicts from the report, since model.tests checks those.
+fn model_round(
+  screening: Screening<Int>,
+  results: [PoolResult<Int>],
+  report: Report<Int>,
+) -> List<List<Int>> {
+  var round = List<List<Int>>(), room = 0
+  for cap in 1..=item_count {
+    for item in report.unresolved {
+      if model_cap(screening, results, report, item) != cap { continue }
+      if room == 0 {
+        round.push([])
+        room = cap
+      }
+
+      round[round.size - 1].push(item)
+      room -= 1
+    }
+  }
+
+  if screening.limits.max_pools is some(most) { round.truncate(most) }
+  round
+}
+
+// The item is among several groups that should each hold a fault, and its pool may be half the
+// size of the smallest.
+fn model_cap(
+  screening: Screening<Int>,
+  results: [PoolResult<Int>],
+  report: Report<Int>,
+  item: Int,
+) -> Int {
+  var smallest = item_count / max(max(screening.expected_faults, report.faulty.size), 1)
+  for pool in results {
+    if not pool.members.has(item) { continue }
+    is_explained = report.faulty.any(fault => pool.members.has(fault))
+    group = if is_explained { screening.items } else { report.unresolved }
+    smallest = min(smallest, group.count(other => pool.members.has(other)))
+  }
+
+  (smallest / 2).clamp(1, screening.limits.max_pool_size)
+}
+
+// The pools are drawn with replacement, so many of them list a member twice.
+fn true_results(edit rng: Rng) -> List<PoolResult<Int>> {
+  faults = rng.sample(numbers(item_count), rng.below(5))
+  List.filled_by(rng.below(8), _ => {
+    size = if rng.chance(0.3) { rng.below(3) } else { rng.below(20) }
+    members = List.filled_by(size, _ => rng.below(item_count))
+    if members.any(member => faults.has(member)) { failed(members) } else { passed(members) }
+  })
+}
+
+fn any_screening(edit rng: Rng) -> Screening<Int> {
+  max_pool_size = 2 + rng.below(14)
+  max_pools = if rng.chance(0.5) {
+    none
+  } else {
+    some(item_count.ceil_div(max_pool_size) + rng.below(3))
+  }
+
+  Screening<Int>.new(numbers(item_count), rng.below(4), Limits {
+    pools_per_item: 1,
+    max_pool_size,
+    max_pools,
+  })
+}
+
+test "the next round is the model's" (seed: u32) {
+  var rng = random.new(seed)
+  for _ in 0..20 {
+    screening = any_screening(edit rng)
+    results = true_results(edit rng)
+    report = screening.interpret(results)
+    expect report.next_round == model_round(screening, results, report)
+  }
+}
+
+test "repeating or reordering results or their members changes nothing" (seed: u32) {
+  var rng = random.new(seed)
+  for _ in 0..20 {
+    screening = any_screening(edit rng)
+    results = true_results(edit rng)
+    var jumbled = results + results
+    rng.shuffle(edit jumbled)
+    for edit pool in jumbled {
+      pool.members = pool.members + pool.members
+      rng.shuffle(edit pool.members)
+    }
+
+    expect screening.interpret(jumbled) == screening.interpret(results)
+  }
+}

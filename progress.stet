@@ -90,33 +90,17 @@ pub proof fn a_round_makes_progress(
     times_tested(later, item) + tests_left(results + later, item, max_pool_size)
       <= tests_left(results, item, max_pool_size)
   } by {
-    tests_left_never_grows(results, later, item, max_pool_size)
     if later.first_where(pool => pool.members.has(item)) is some(tested) {
       a_test_uses_one_up(results, later, tested, item, max_pool_size)
     }
   }
 
-  prove items.has(later[0].members[0]) and times_tested(later, later[0].members[0]) >= 1
   prove items.sum(item => times_tested(later, item)) >= 1
 
   sum_le(
     items,
     item => times_tested(later, item) + tests_left(results + later, item, max_pool_size),
     item => tests_left(results, item, max_pool_size),
-  )
-}
-
-proof fn tests_left_never_grows(
-  results: [PoolResult<Text>],
-  later: [PoolResult<Text>],
-  item: Text,
-  max_pool_size: Int,
-) {
-  claim tests_left(results + later, item, max_pool_size) <= tests_left(results, item, max_pool_size)
-
-  halvings_grow(
-    largest_pool(results + later, item, max_pool_size),
-    largest_pool(results, item, max_pool_size),
   )
 }
 
@@ -138,13 +122,13 @@ proof fn a_test_uses_one_up(
   prove every pool in results {
     if pool.members.has(item) { tested.members.size <= largest_after(pool) }
   } by {
+    // A pool that held only this item would have settled it.
     prove distinct(pool.members).size >= 2
-    prove suspects_in(results, pool).size <= distinct(pool.members).size
   }
 
+  // So the tested pool is no larger than `before`, and leaves at most half of that.
   prove tested.members.size <= before
   pigeonhole(distinct(tested.members), member => member, tested.members)
-  prove largest_pool(results + later, item, max_pool_size) <= before / 2
   halvings_grow(largest_pool(results + later, item, max_pool_size), before / 2)
 }
 

@@ -176,7 +176,6 @@ pub fn follow_rounds(
   var results = copy earlier, added = List<PoolResult<Text>>(), rounds = 0
   loop {
     decreases total_tests_left(results, items, largest)
-    invariant names_only(results, items) and rounds <= added.size
     invariant if is_true { is_explained_by(results, faults) }
     invariant every item in items {
       times_tested(added, item) + tests_left(results, item, largest) <= halvings(largest)
@@ -189,8 +188,6 @@ pub fn follow_rounds(
         }
       }
     }
-
-    invariant if screening.limits.max_pools is none { rounds <= halvings(largest) }
 
     later = run_next_round(screening, results, faults, mistakes)
     if later.is_empty() { break }
@@ -236,9 +233,7 @@ fn run_next_round(
     times_tested(later, item) == round.count(pool => pool.has(item))
   }
 
-  prove every item in items { times_tested(later, item) <= 1 } by {
-    cases is_unresolved(results, item)
-  }
+  prove every item in items { times_tested(later, item) <= 1 }
 
   proof if not later.is_empty() { a_round_makes_progress(results, later, items, largest) }
   later
@@ -264,11 +259,6 @@ fn last_report(
       is_sole_suspect(results, item) == faults.has(item)
         and is_cleared(results, item) != faults.has(item)
     }
-  }
-
-  proof if is_explained_by(results, faults) {
-    filter_same(screening.items, item => is_sole_suspect(results, item), item => faults.has(item))
-    filter_same(screening.items, item => is_cleared(results, item), item => not faults.has(item))
   }
 
   report

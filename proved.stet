@@ -136,6 +136,7 @@ pub fn a_search_finds_every_fault(
   faults: [Text],
   edit rng: Rng,
 ) -> Report<Text> {
+  claim terminates
   claim succeeds and finds_exactly(result, screening.items, faults)
 
   results = run_tests(screening.first_round(edit rng), 0, faults, [])

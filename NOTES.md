@@ -24,6 +24,7 @@
 - Any expected count is accepted, from 0 to more than there are items. With no items there are no pools.
 - A first-round pool lists its members in a random order. The three verdicts keep the items' order.
 - Later rounds use no random numbers, so the same results give the same next round.
+- A later round lists its most suspect pools first. Equally suspect items keep the items' order.
 - If a later round would exceed `max_pools`, the least suspect items wait for the one after.
 - A member that's listed twice in a result is one item. An empty pool may pass, but one that fails
   is a contradiction.

@@ -80,22 +80,28 @@ Each limit is a `Positive` and `expected_faults` is a `Size`. Check a number fro
 - Results that no set of faults could give are refused. Every failed pool whose members are all
   cleared is reported once, with the latest pass for each member and no others.
 - The next round has only unresolved items, each in one pool, and leaves none out unless it has
-  reached `max_pools`. It's empty only when nothing is unresolved. Each of its pools is a single item,
-  or at most half the size of any failed pool that a member was in. That size counts a repeated
-  member once, and leaves out the cleared ones unless a known fault explains the failure.
+  reached `max_pools`. It's empty only when nothing is unresolved. Each of its pools is a single
+  item, or at most half the size of any failed pool that a member was in. That size counts a
+  repeated member once, and leaves out the cleared ones unless a known fault explains the failure.
 - No pool in the next round has an outcome that the results so far already decide.
-- Following the rounds comes to an end, from any results and with any limits. If your tests are
-  right, it ends with exactly the faulty items found and the rest cleared. If some are wrong, it
-  ends with nothing unresolved or with a contradiction.
+- Following the rounds comes to an end, with any limits and from any results about your items. If
+  all your results are right, it ends with exactly the faulty items found and the rest cleared. If
+  some are wrong, it ends with nothing unresolved or with a contradiction.
 - After the first round, an item is tested at most 1 + log₂ `max_pool_size` times. Without
   `max_pools`, there are at most that many more rounds.
 - No call panics, short of running out of memory.
 
-The claims are checked for items that are Texts, and the absence of panics for Ints too. Both assume
-that the standard library works. proved.stet has the claims that speak of real faults.
+### Where the proofs stop
+- The claims about one call, in pools.stet, are checked for items that are Texts or Ints. Those about
+  real faults and whole searches, in proved.stet, are checked for Texts. Other types share the same
+  code, but aren't checked.
+- They assume that the standard library and `random` work.
+- The claims about whole searches suppose that you test every pool of each round, and pass all your
+  results to `interpret`. progress.stet has the reason why the rounds end.
+- Nothing is proved about time or memory.
 
 ## What's only tested
-- How many tests and rounds a search typically takes, which is far fewer than the proved limit.
+- How many tests and rounds a search typically takes. The proved limit is the worst case.
 - That the first round is well mixed, and that the same random numbers give the same pools.
 - That later pools are as large as they may be, that the likeliest faults come first, and that the
   least suspect items are the ones that wait. These are compared with a slow model.

@@ -15,6 +15,7 @@
 4. No item is lost: each is cleared, faulty or unresolved, and only one of those.
 5. If my results contradict each other I'm told which ones, and otherwise I'm not.
 6. The next round spends tests only on unresolved items, and following the rounds settles them all.
+7. My program can be released with this package, and doesn't have to prove anything for my items.
 
 ## Other rules that a user would notice
 - A setup with several problems is refused for its first repeated item, or else for being too large.

@@ -107,4 +107,6 @@ Each limit is a `Positive` and `expected_faults` is a `Size`. Check a number fro
   least suspect items are the ones that wait. These are compared with a slow model.
 - That repeating or reordering results, or their members, doesn't change the next round.
 - The errors' wording, and that contradictions and their passes are listed in the results' order.
+- That a program that imports the package can be released. This is tried with the example above, and
+  with nine types of item.
 - A search of a million items with 5,000 faults, which takes a few seconds.

@@ -48,13 +48,13 @@ spec fn are_verdicts_on<Item: Key + Copy + Owned>(
   }
 }
 
-pub fn plan<Item: Key + Copy + Owned>(
+// If this were `pub`, each importer's release would have to prove the `require` for its own items.
+internal fn plan<Item: Key + Copy + Owned>(
   verdicts: Verdicts<Item>,
   results: [PoolResult<Item>],
   expected_faults: Size,
   limits: Limits,
 ) -> List<List<Item>> {
-  proved require every item in verdicts.unresolved { verdicts.unresolved.count_of(item) == 1 }
   proved require are_verdicts_on(verdicts, results)
 
   claim every pool in result {
@@ -77,42 +77,59 @@ pub fn plan<Item: Key + Copy + Owned>(
   faults = max(max(expected_faults, verdicts.faulty.size), 1)
   largest = min(half(item_count / faults), limits.max_pool_size)
   caps = caps_after(results, verdicts, largest)
-  queue = verdicts.unresolved.sorted_by(item => cap_of(caps, item))
-  cut_into_pools(queue, caps, limits)
+  queue = caps.entry_list().sorted_by(entry => entry.value)
+  proof permutation_map(queue, caps.entry_list(), entry => entry.key)
+  prove every item: Item { caps.keys().count_of(item) == Int(caps.has(item)) }
+  prove every item: Item {
+    queue.map(entry => entry.key).count_of(item) == Int(verdicts.unresolved.has(item))
+  }
+
+  round = cut_into_pools(queue, limits)
+  prove every pool in round {
+    every item: Item { pool.count_of(item) <= 1 }
+  }
+
+  prove every item in verdicts.unresolved {
+    round.count(pool => pool.has(item)) == times_dealt(round, item)
+  }
+
+  round
 }
 
 // The queue has the lowest caps first, so a pool's first member sets its size. If the round fills
 // up, the least suspect items wait for a later one.
 fn cut_into_pools<Item: Key + Copy + Owned>(
-  queue: [Item],
-  caps: Caps<Item>,
+  queue: [MapEntry<Item, Positive>],
   limits: Limits,
 ) -> List<List<Item>> {
-  proved require every item in queue { caps.has(item) }
+  spec items = queue.map(entry => entry.key)
+
   proved require every i in 0..queue.size {
-    every j in 0..i { cap_of(caps, queue[j]) <= cap_of(caps, queue[i]) }
+    every j in 0..i { queue[j].value <= queue[i].value }
   }
 
   claim every pool in result {
-    pool.size >= 1 and every item in pool { queue.has(item) and pool.size <= cap_of(caps, item) }
+    pool.size >= 1 and every item in pool {
+      any entry in queue { entry.key == item and pool.size <= entry.value }
+    }
   }
 
   claim every pool in result {
-    every item: Item { pool.count_of(item) <= queue.count_of(item) }
+    every item: Item { pool.count_of(item) <= items.count_of(item) }
   }
 
-  claim every item: Item { times_dealt(result, item) <= queue.count_of(item) }
+  claim every item: Item { times_dealt(result, item) <= items.count_of(item) }
   claim limits.max_pools == result.size
-    or every item: Item { times_dealt(result, item) == queue.count_of(item) }
+    or every item: Item { times_dealt(result, item) == items.count_of(item) }
   claim limits.allow_round_of(result.size)
   claim result.is_empty() == queue.is_empty()
 
   var pools = List<List<Item>>(), start = 0
   while start < queue.size and limits.max_pools != pools.size {
-    invariant every item: Item { times_dealt(pools, item) == queue[..start].count_of(item) }
+    invariant every item: Item { times_dealt(pools, item) == items[..start].count_of(item) }
 
-    size = min(cap_of(caps, queue[start]), queue.size - start)
-    pools.push(copy queue[start..start + size])
+    size = min(queue[start].value, queue.size - start)
+    pools.push(queue[start..start + size].map(entry => entry.key))
     start += size
   }
 
@@ -128,7 +145,7 @@ fn caps_after<Item: Key + Copy + Owned>(
 ) -> Caps<Item> {
   proved require are_verdicts_on(verdicts, results)
 
-  claim every item in verdicts.unresolved { result.has(item) }
+  claim every item: Item { result.has(item) == verdicts.unresolved.has(item) }
   claim every item, cap in result { cap <= largest and is_narrow_for(item, cap, results) }
 
   faulty = Set.of(verdicts.faulty)
@@ -190,12 +207,6 @@ fn lower_caps<Item: Key + Copy + Owned>(edit caps: Caps<Item>, members: [Item], 
   for member in members {
     if edit caps.get(member) is some(cap) { cap = min(cap, most) }
   }
-}
-
-fn cap_of<Item: Key + Copy + Owned>(caps: Caps<Item>, item: Item) -> Positive {
-  proved require caps.has(item)
-
-  caps.get(item) else panic("every unresolved item has a cap")
 }
 
 // Rounds down, but not below an item by itself.

@@ -68,9 +68,8 @@ pub type Screening<Item: Key + Copy + Owned> {
   pub readonly items: List<Item>,
   pub readonly expected_faults: Size,
   pub readonly limits: Limits,
-}
+} where limits.can_count(items.size)
   claim @items.all_distinct(item => item)
-  claim @limits.can_count(@items.size)
   claim @limits.allow_round_of(@limits.fewest_pools(@items.size))
 
 // expected_faults only sets the sizes of the pools. A wrong guess costs tests, and never makes a

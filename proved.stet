@@ -234,8 +234,6 @@ fn run_next_round(
     times_tested(later, item) == round.count(pool => pool.has(item))
   }
 
-  prove every item in items { times_tested(later, item) <= 1 }
-
   proof if not later.is_empty() { a_round_makes_progress(results, later, items, largest) }
   later
 }

@@ -105,6 +105,8 @@ Each limit is a `Positive` and `expected_faults` is a `Size`. Check a number fro
 - That the first round is well mixed, and that the same random numbers give the same pools.
 - That later pools are as large as they may be, that the likeliest faults come first, and that the
   least suspect items are the ones that wait. These are compared with a slow model.
+- That a search still finds every fault if you leave pools out or add tests of your own, and that it
+  goes on once you've mended a contradiction.
 - That repeating or reordering results, or their members, doesn't change the next round.
 - The errors' wording, and that contradictions and their passes are listed in the results' order.
 - That a program that imports the package can be released. This is tried with the example above, and

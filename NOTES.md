@@ -6,6 +6,10 @@
 - **In what form are "random numbers" supplied?** Taken to be a `random.Rng` that the caller seeds.
 - **Is a report still wanted when results contradict each other?** Taken as no. A test that has
   erred once may have cleared a faulty item, so the caller gets the contradictions and no verdicts.
+- **Should a later round be ordered strictly by suspicion?** It's ordered by how small an item's pool
+  has to be. So if a known fault explains a failed pool of 4, its other members come ahead of those
+  of an unexplained pool of 8, though they're less likely to be faulty. Ordering by suspicion would
+  change which items wait when `max_pools` is reached, and no verdict.
 
 ## Rules that must always hold
 1. In the first round, every item enters exactly the number of distinct pools that I asked for.
@@ -25,8 +29,9 @@
 - Any expected count is accepted, from 0 to more than there are items. With no items there are no pools.
 - A first-round pool lists its members in a random order. The three verdicts keep the items' order.
 - Later rounds use no random numbers, so the same results give the same next round.
-- A later round lists its most suspect pools first. Equally suspect items keep the items' order.
-- If a later round would exceed `max_pools`, the least suspect items wait for the one after.
+- A later round begins with the items that have to go in the smallest pools, which are usually the
+  most suspect. Ties keep the items' order.
+- If a later round would exceed `max_pools`, the last items in that order wait for the one after.
 - A member that's listed twice in a result is one item. An empty pool may pass, but one that fails
   is a contradiction.
 - A contradiction names only the latest pass for each member, so removing one may bring up another.

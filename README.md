@@ -103,8 +103,8 @@ Each limit is a `Positive` and `expected_faults` is a `Size`. Check a number fro
 ## What's only tested
 - How many tests and rounds a search typically takes. The proved limit is the worst case.
 - That the first round is well mixed, and that the same random numbers give the same pools.
-- That later pools are as large as they may be, that the likeliest faults come first, and that the
-  least suspect items are the ones that wait. These are compared with a slow model.
+- That later pools are as large as they may be, that the items that need the smallest pools come
+  first, and that the last in that order wait. These are compared with a slow model.
 - That a search still finds every fault if you leave pools out or add tests of your own, and that it
   goes on once you've mended a contradiction.
 - That repeating or reordering results, or their members, doesn't change the next round.

@@ -1,5 +1,5 @@
-// Plans the next round. Each unresolved item goes in one pool, with others that are about as
-// suspect: the likeliest are tested alone, and the least likely in large pools.
+// Plans the next round. Each unresolved item goes in one pool, whose size is capped by the failed
+// pools that it was in: items from the smallest are tested alone, and the rest in larger pools.
 
 import ./decode { Verdicts }
 import ./design { times_dealt }
@@ -97,7 +97,7 @@ internal fn plan<Item: Key + Copy + Owned>(
 }
 
 // The queue has the lowest caps first, so a pool's first member sets its size. If the round fills
-// up, the least suspect items wait for a later one.
+// up, the items with the highest caps wait for a later one.
 fn cut_into_pools<Item: Key + Copy + Owned>(
   queue: [MapEntry<Item, Positive>],
   limits: Limits,
@@ -163,7 +163,8 @@ fn caps_after<Item: Key + Copy + Owned>(
     in_doubt = pool.members.filter(member => caps.has(member))
     if in_doubt.is_empty() { continue }
 
-    // A failure that a known fault explains casts no suspicion on the other members.
+    // A failure that a known fault explains casts no suspicion on the other members. It still caps
+    // them at half the whole pool, which is what limits how often an item is tested.
     is_explained = pool.members.any(member => faulty.has(member))
     suspects = count_distinct(if is_explained { pool.members } else { in_doubt })
     proof same_items_same_count(

@@ -25,7 +25,8 @@ pub data Report<Item: Key + Copy + Owned> {
   faulty: List<Item>,
   unresolved: List<Item>,
 
-  // The pools to test next, most suspect first. It's empty exactly when nothing is unresolved.
+  // The pools to test next, beginning with the items that have to go in the smallest ones. It's
+  // empty exactly when nothing is unresolved.
   next_round: List<List<Item>>,
 }
 

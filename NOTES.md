@@ -6,6 +6,10 @@
 - **In what form are "random numbers" supplied?** Taken to be a `random.Rng` that the caller seeds.
 - **Is a report still wanted when results contradict each other?** Taken as no. A test that has
   erred once may have cleared a faulty item, so the caller gets the contradictions and no verdicts.
+- **May two "distinct pools" have the same members?** Taken as yes, since small or tightly limited
+  setups can't avoid it. With 1,000 items, 4 pools each and no faults expected, all 4 pools hold
+  everything, if they have room. With 500 expected, each item is tested alone 4 times. The other
+  choice is to refuse such a setup, or to draw a different number of pools where that would help.
 - **Should a later round be ordered strictly by suspicion?** It's ordered by how small an item's pool
   has to be. So if a known fault explains a failed pool of 4, its other members come ahead of those
   of an unexplained pool of 8, though they're less likely to be faulty. Ordering by suspicion would

@@ -35,8 +35,9 @@ fn main() {
 }
 ```
 
-An item can be a number, a Text or any other value that can be a Map's key. demo/main.stet is a
-longer example, which also handles a contradiction.
+An item can be an integer, a Text or any other value that can be a Map's key and holds no borrow. So
+it can't be a float or a Str. demo/main.stet is a longer example, which also handles a
+contradiction.
 
 | Call | What it does |
 |-|-|
@@ -54,7 +55,11 @@ Each limit is a `Positive` and `expected_faults` is a `Size`. Check a number fro
 `Positive.of(n)` or `Size.of(n)`, since one that's out of range would panic in your code.
 
 - **The expected count only sizes the pools.** A wrong guess costs tests, and never changes a verdict.
-  If most items are faulty, pooling takes more tests than trying each one.
+- **Pooling only pays while faults are rare.** If you expect one item in 2 × `pools_per_item` to be
+  faulty, such as one in 8 with the limits above, the first round alone has as many tests as there
+  are items. Lower `pools_per_item`, or try each item by itself.
+- **First-round pools can have the same members.** They do when each holds one item, or all of
+  them. With `expected_faults: 0` and room for every item in a pool, they're all the same pool.
 - **You keep the results.** Leave out a pool that was spilled, or add tests of your own.
 - **A contradiction** gives the positions in your list of a failed pool, and of passed pools that
   cover all its members. Test those again, replace or remove the wrong result, and call `interpret`
@@ -94,11 +99,14 @@ Each limit is a `Positive` and `expected_faults` is a `Size`. Check a number fro
 ### Where the proofs stop
 - The claims about one call, in pools.stet, are checked for items that are Texts or Ints. Those about
   real faults and whole searches, in proved.stet, are checked for Texts. Other types share the same
-  code, but aren't checked.
+  code, but aren't checked. If you claim something of a call, your program proves what it needs for
+  your own type.
 - They assume that the standard library and `random` work.
 - The claims about whole searches suppose that you test every pool of each round, and pass all your
   results to `interpret`. progress.stet has the reason why the rounds end.
-- Nothing is proved about time or memory.
+- Nothing is proved about time or memory. The first round holds `pools_per_item` copies of every
+  item, and `:too_large` doesn't mean that anything smaller fits in memory. Each `interpret` reads
+  all the items and results, so a large search with a small `max_pools` does that many times.
 
 ## What's only tested
 - How many tests and rounds a search typically takes. The proved limit is the worst case.

@@ -40,6 +40,21 @@ test "the caller's random numbers decide the pools, and the order of their membe
   expect not first_round_from(1).any(pool => pool.is_sorted())
 }
 
+test "the first round has a test for every item once one in 2 × pools_per_item may be faulty" {
+  var rng = random.new(1)
+  expect Screening<Int>.new(numbers(1000), 124, roomy).first_round(edit rng).size < 1000
+  expect Screening<Int>.new(numbers(1000), 125, roomy).first_round(edit rng).size == 1000
+}
+
+// NOTES.md asks whether this is wanted.
+test "pools have the same members if each holds all the items, or just one" {
+  var rng = random.new(1)
+  expect Screening<Int>.new(numbers(10), 0, roomy).first_round(edit rng).map(pool => pool.sorted())
+    == List.filled(4, numbers(10))
+  expect Screening<Int>.new(numbers(2), 1, roomy).first_round(edit rng).sorted()
+    == [[0], [0], [0], [0], [1], [1], [1], [1]]
+}
+
 test "a refusal says how many pools are needed" {
   limits = Limits { pools_per_item: 3, max_pool_size: 32, max_pools: 93 }
   expect Screening<Int>.new(numbers(1000), 5, limits) fails :too_few_pools(94, 93)

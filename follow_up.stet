@@ -78,6 +78,8 @@ internal fn plan<Item: Key + Copy + Owned>(
   largest = min(half(item_count / faults), limits.max_pool_size)
   caps = caps_after(results, verdicts, largest)
   queue = caps.entry_list().sorted_by(entry => entry.value)
+
+  // The queue has each unresolved item once, since they're the Map's keys.
   proof permutation_map(queue, caps.entry_list(), entry => entry.key)
   prove every item: Item { caps.keys().count_of(item) == Int(caps.has(item)) }
   prove every item: Item {
@@ -85,6 +87,8 @@ internal fn plan<Item: Key + Copy + Owned>(
   }
 
   round = cut_into_pools(queue, limits)
+
+  // No pool has an item twice, so counting its pools is the same as counting how often it's dealt.
   prove every pool in round {
     every item: Item { pool.count_of(item) <= 1 }
   }

@@ -46,7 +46,6 @@ test "the first round has a test for every item once one in 2 × pools_per_item 
   expect Screening<Int>.new(numbers(1000), 125, roomy).first_round(edit rng).size == 1000
 }
 
-// NOTES.md asks whether this is wanted.
 test "pools have the same members if each holds all the items, or just one" {
   var rng = random.new(1)
   expect Screening<Int>.new(numbers(10), 0, roomy).first_round(edit rng).map(pool => pool.sorted())

@@ -33,7 +33,7 @@ test "a failure that a known fault explains doesn't make the other members suspe
   expect screening_of(12).interpret(results + [failed([0])]).next_round == [[1, 2, 3]]
 }
 
-// Items 1 to 3 are no likelier to be faulty than untested ones. NOTES.md asks if they should wait.
+// Items 1 to 3 are no likelier to be faulty than untested ones.
 test "a small failure that's explained still comes ahead of a larger one that isn't" {
   results = [failed([0]), failed([0, 1, 2, 3]), failed([10, 11, 12, 13, 14, 15, 16, 17])]
   expect screening_of(100).interpret(results).next_round.first_items(3)

@@ -1,6 +1,7 @@
 // Finds the results that can't all be right.
 
-import ./evidence { PoolResult, is_cleared, is_contradicted }
+import ./evidence { PoolResult, clears, is_contradicted, is_latest_pass }
+import ./tally { Tallies, are_passes_in }
 
 // A pool that failed, and pools that passed and between them hold all of its members. At least one
 // of these results is wrong. They're given by their positions in the caller's list, from 0.
@@ -39,21 +40,13 @@ pub spec fn names_latest_passes<Item: Key + Copy + Owned>(
     }
 }
 
-spec fn is_latest_pass<Item: Key + Copy + Owned>(
-  results: [PoolResult<Item>],
-  at: Int,
-  item: Item,
-) -> Bool {
-  clears(results, at, item)
-    and every later in at + 1..results.size { not clears(results, later, item) }
-}
-
-spec fn clears<Item: Key + Copy + Owned>(results: [PoolResult<Item>], at: Int, item: Item) -> Bool {
-  0 <= at < results.size and results[at].outcome is :passed and results[at].members.has(item)
-}
-
 // Returns a contradiction for each failed pool whose members are all cleared.
-pub fn find<Item: Key + Copy + Owned>(results: [PoolResult<Item>]) -> List<Contradiction> {
+internal fn find<Item: Key + Copy + Owned>(
+  results: [PoolResult<Item>],
+  passes: Tallies<Item>,
+) -> List<Contradiction> {
+  proved require are_passes_in(passes, results)
+
   claim every found in result { is_genuine(results, found) }
   claim every found in result { names_latest_passes(results, found) }
   claim result.all_distinct(found => found.failed)
@@ -61,10 +54,9 @@ pub fn find<Item: Key + Copy + Owned>(results: [PoolResult<Item>]) -> List<Contr
     is_contradicted(results, pool) == any found in result { found.failed == at }
   }
 
-  cleared_by = latest_passes(results)
   var found = List<Contradiction>()
   for at, pool in results {
-    if pool.outcome is :failed and passes_covering(pool.members, cleared_by) is some(passed) {
+    if pool.outcome is :failed and passes_covering(pool.members, passes) is some(passed) {
       found.push(Contradiction { failed: at, passed })
     }
   }
@@ -72,53 +64,26 @@ pub fn find<Item: Key + Copy + Owned>(results: [PoolResult<Item>]) -> List<Contr
   found
 }
 
-// Maps each cleared item to the last result that it passed in. One pass for each member is enough
-// to show a contradiction, and leaves the caller fewer pools to test again.
-fn latest_passes<Item: Key + Copy + Owned>(results: [PoolResult<Item>]) -> Map<Item, Size> {
-  claim every item: Item { result.has(item) == is_cleared(results, item) }
-  claim every item, at in result { is_latest_pass(results, at, item) }
-
-  var cleared_by = Map<Item, Size>()
-  for at, pool in results {
-    invariant every item: Item { cleared_by.has(item) == is_cleared(results[..at], item) }
-    invariant every item, pass in cleared_by { clears(results, pass, item) }
-    invariant every item, pass in cleared_by {
-      every later in pass + 1..at { not clears(results, later, item) }
-    }
-
-    if pool.outcome is :passed {
-      spec before = cleared_by
-      for done, member in pool.members {
-        invariant every item: Item {
-          cleared_by.get(item)
-            == if pool.members[..done].has(item) { some(at) } else { before.get(item) }
-        }
-
-        cleared_by[member] = at
-      }
-    }
-  }
-
-  cleared_by
-}
-
-// Returns none unless every member is cleared.
+// Returns none unless every member is cleared. One pass for each member is enough to show a
+// contradiction, and leaves the caller fewer pools to test again.
 fn passes_covering<Item: Key + Copy + Owned>(
   members: [Item],
-  cleared_by: Map<Item, Size>,
+  passes: Tallies<Item>,
 ) -> List<Size>? {
-  claim (result is not none) == every member in members { cleared_by.has(member) }
-  claim if result is some(passes) {
-    every member in members { cleared_by.get(member) is some(at) and passes.has(at) }
-  }
-
-  claim if result is some(passes) {
-    every at in passes {
-      any member in members { cleared_by.get(member) == at }
+  claim (result is not none) == every member in members { passes.has(member) }
+  claim if result is some(covering) {
+    every member in members {
+      passes.get(member) is some(tally) and covering.has(tally.latest)
     }
   }
 
-  var passes = Set<Size>()
-  for member in members { passes.add(try cleared_by.get(member)) }
-  passes.keys().sorted()
+  claim if result is some(covering) {
+    every at in covering {
+      any member in members { passes.get(member) is some(tally) and tally.latest == at }
+    }
+  }
+
+  var covering = Set<Size>()
+  for member in members { covering.add((try passes.get(member)).latest) }
+  covering.keys().sorted()
 }

@@ -2,6 +2,7 @@
 // and never on the expected number of faults.
 
 import ./evidence { PoolResult, convicts, is_cleared, is_sole_suspect }
+import ./tally { Tallies, are_passes_in }
 
 pub data Verdicts<Item: Key + Copy + Owned> {
   cleared: List<Item>,
@@ -9,40 +10,31 @@ pub data Verdicts<Item: Key + Copy + Owned> {
   unresolved: List<Item>,
 }
 
-pub fn verdicts<Item: Key + Copy + Owned>(
+internal fn verdicts<Item: Key + Copy + Owned>(
   items: [Item],
   results: [PoolResult<Item>],
+  passes: Tallies<Item>,
 ) -> Verdicts<Item> {
+  proved require are_passes_in(passes, results)
+
   claim result.cleared == items.filter(item => is_cleared(results, item))
   claim result.faulty == items.filter(item => is_sole_suspect(results, item))
   claim result.unresolved
     == items.filter(item => not is_cleared(results, item) and not is_sole_suspect(results, item))
 
-  cleared = cleared_items(results)
-  faulty = faulty_items(results, cleared)
+  faulty = faulty_items(results, passes)
   Verdicts {
-    cleared: items.filter(item => cleared.has(item)),
+    cleared: items.filter(item => passes.has(item)),
     faulty: items.filter(item => faulty.has(item)),
-    unresolved: items.filter(item => not cleared.has(item) and not faulty.has(item)),
+    unresolved: items.filter(item => not passes.has(item) and not faulty.has(item)),
   }
-}
-
-fn cleared_items<Item: Key + Copy + Owned>(results: [PoolResult<Item>]) -> Set<Item> {
-  claim every item: Item { result.has(item) == is_cleared(results, item) }
-
-  var cleared = Set<Item>()
-  for pool in results {
-    if pool.outcome is :passed { cleared.extend(pool.members) }
-  }
-
-  cleared
 }
 
 fn faulty_items<Item: Key + Copy + Owned>(
   results: [PoolResult<Item>],
-  cleared: Set<Item>,
+  passes: Tallies<Item>,
 ) -> Set<Item> {
-  proved require every item: Item { cleared.has(item) == is_cleared(results, item) }
+  proved require are_passes_in(passes, results)
 
   claim every item: Item { result.has(item) == is_sole_suspect(results, item) }
 
@@ -52,7 +44,7 @@ fn faulty_items<Item: Key + Copy + Owned>(
       faulty.has(item) == any earlier in results[..at] { convicts(results, earlier, item) }
     }
 
-    if pool.outcome is :failed and sole_uncleared(pool.members, cleared) is some(item) {
+    if pool.outcome is :failed and sole_uncleared(pool.members, passes) is some(item) {
       faulty.add(item)
     }
   }
@@ -61,14 +53,14 @@ fn faulty_items<Item: Key + Copy + Owned>(
 }
 
 // A member that's listed twice is still one item.
-fn sole_uncleared<Item: Key + Copy + Owned>(members: [Item], cleared: Set<Item>) -> Item? {
+fn sole_uncleared<Item: Key + Copy + Owned>(members: [Item], passes: Tallies<Item>) -> Item? {
   claim every item: Item {
     (result == item)
       == (members.has(item)
-        and not cleared.has(item)
-        and every other in members { other == item or cleared.has(other) })
+        and not passes.has(item)
+        and every other in members { other == item or passes.has(other) })
   }
 
-  suspect = try members.first_where(member => not cleared.has(member))
-  if members.all(member => member == suspect or cleared.has(member)) { suspect } else { none }
+  suspect = try members.first_where(member => not passes.has(member))
+  if members.all(member => member == suspect or passes.has(member)) { suspect } else { none }
 }

@@ -25,6 +25,27 @@ pub spec fn is_first_unknown<Item: Key + Copy + Owned>(
     and results[position].members.find_where(item => not items.has(item)) == member
 }
 
+pub spec fn is_latest_pass<Item: Key + Copy + Owned>(
+  results: [PoolResult<Item>],
+  at: Int,
+  item: Item,
+) -> Bool {
+  clears(results, at, item)
+    and every later in at + 1..results.size { not clears(results, later, item) }
+}
+
+pub spec fn clears<Item: Key + Copy + Owned>(
+  results: [PoolResult<Item>],
+  at: Int,
+  item: Item,
+) -> Bool {
+  0 <= at < results.size and results[at].outcome is :passed and results[at].members.has(item)
+}
+
+pub spec fn times_passed<Item: Key + Copy + Owned>(results: [PoolResult<Item>], item: Item) -> Int {
+  results.count(pool => pool.outcome is :passed and pool.members.has(item))
+}
+
 pub spec fn is_cleared<Item: Key + Copy + Owned>(results: [PoolResult<Item>], item: Item) -> Bool {
   any pool in results { pool.outcome is :passed and pool.members.has(item) }
 }

@@ -12,6 +12,7 @@ import ./design
 import ./evidence { is_cleared, is_contradicted, is_first_unknown, is_sole_suspect, names_only }
 import ./follow_up { narrows }
 import ./limits
+import ./tally
 
 pub type Limits = limits.Limits
 pub type Positive = limits.Positive
@@ -216,9 +217,10 @@ pub fn Screening.interpret(self, results: [PoolResult<Item>]) -> Report<Item> fa
   claim if succeeds { result.next_round.is_empty() == result.unresolved.is_empty() }
 
   refuse_unknown_items(@items, results)
-  found = contradictions.find(results)
+  passes = tally.passes_in(results)
+  found = contradictions.find(results, passes)
   if not found.is_empty() { fail :contradictions(found) }
-  verdicts = decode.verdicts(@items, results)
+  verdicts = decode.verdicts(@items, results, passes)
   next_round = follow_up.plan(verdicts, results, @expected_faults, @limits)
   Verdicts { cleared, faulty, unresolved } = take verdicts
   Report { cleared, faulty, unresolved, next_round }

@@ -14,7 +14,7 @@ Contradiction is Shown {
   }
 }
 
-pub spec fn is_genuine<Item: Key + Copy + Owned>(
+spec fn is_genuine<Item: Key + Copy + Owned>(
   results: [PoolResult<Item>],
   contradiction: Contradiction,
 ) -> Bool {
@@ -27,7 +27,7 @@ pub spec fn is_genuine<Item: Key + Copy + Owned>(
 }
 
 // Whether the passes are just the latest one for each member, which leaves the caller few to check.
-pub spec fn names_latest_passes<Item: Key + Copy + Owned>(
+spec fn names_latest_passes<Item: Key + Copy + Owned>(
   results: [PoolResult<Item>],
   contradiction: Contradiction,
 ) -> Bool {
@@ -40,7 +40,21 @@ pub spec fn names_latest_passes<Item: Key + Copy + Owned>(
     }
 }
 
-// Returns a contradiction for each failed pool whose members are all cleared.
+// Whether the list has each contradiction in the results once, and nothing else.
+pub spec fn are_all_contradictions<Item: Key + Copy + Owned>(
+  results: [PoolResult<Item>],
+  found: [Contradiction],
+) -> Bool {
+  (every each in found {
+    is_genuine(results, each) and names_latest_passes(results, each)
+  })
+    and found.all_distinct(each => each.failed)
+    and every at, pool in results {
+      is_contradicted(results, pool) == any each in found { each.failed == at }
+    }
+}
+
+// Returns a contradiction for each failed pool whose members have each been in a pool that passed.
 internal fn find<Item: Key + Copy + Owned>(
   results: [PoolResult<Item>],
   passes: Tallies<Item>,
@@ -64,7 +78,7 @@ internal fn find<Item: Key + Copy + Owned>(
   found
 }
 
-// Returns none unless every member is cleared. One pass for each member is enough to show a
+// Returns none unless every member has passed. One pass for each member is enough to show a
 // contradiction, and leaves the caller fewer pools to test again.
 fn passes_covering<Item: Key + Copy + Owned>(
   members: [Item],

@@ -1,8 +1,8 @@
-// Works out which items are cleared, faulty and unresolved. The verdicts rest on the results alone,
-// and never on the expected number of faults.
+// Works out which items are cleared, faulty and unresolved. The verdicts rest on the results and
+// the allowances, and never on the expected number of faults.
 
-import ./evidence { PoolResult, convicts, is_cleared, is_sole_suspect }
-import ./tally { Tallies, are_passes_in }
+import ./evidence { Allowances, PoolResult, is_cleared, is_convicted, is_impossible, times_accused }
+import ./tally { Tallies, add_result, are_passes_in, count_for }
 
 pub data Verdicts<Item: Key + Copy + Owned> {
   cleared: List<Item>,
@@ -14,53 +14,103 @@ internal fn verdicts<Item: Key + Copy + Owned>(
   items: [Item],
   results: [PoolResult<Item>],
   passes: Tallies<Item>,
+  allowances: Allowances,
 ) -> Verdicts<Item> {
   proved require are_passes_in(passes, results)
 
-  claim result.cleared == items.filter(item => is_cleared(results, item))
-  claim result.faulty == items.filter(item => is_sole_suspect(results, item))
-  claim result.unresolved
-    == items.filter(item => not is_cleared(results, item) and not is_sole_suspect(results, item))
+  claim result.cleared == items.filter(item => is_cleared(results, allowances, item))
+  claim result.faulty == items.filter(item => is_convicted(results, allowances, item))
+  claim result.unresolved == items.filter(
+    item => not is_cleared(results, allowances, item)
+      and not is_convicted(results, allowances, item)
+  )
 
-  faulty = faulty_items(results, passes)
+  accusations = accusations_in(results, passes, allowances)
   Verdicts {
-    cleared: items.filter(item => passes.has(item)),
-    faulty: items.filter(item => faulty.has(item)),
-    unresolved: items.filter(item => not passes.has(item) and not faulty.has(item)),
+    cleared: items.filter(item => has_passed_enough(passes, allowances, item)),
+    faulty: items.filter(item => count_for(accusations, item) > allowances.false_failures),
+    unresolved: items.filter(item => {
+      not has_passed_enough(passes, allowances, item)
+        and count_for(accusations, item) <= allowances.false_failures
+    }),
   }
 }
 
-fn faulty_items<Item: Key + Copy + Owned>(
+fn has_passed_enough<Item: Key + Copy + Owned>(
+  passes: Tallies<Item>,
+  allowances: Allowances,
+  item: Item,
+) -> Bool {
+  count_for(passes, item) > allowances.false_passes
+}
+
+// Counts the failed pools in which each item is the sole uncleared member.
+fn accusations_in<Item: Key + Copy + Owned>(
   results: [PoolResult<Item>],
   passes: Tallies<Item>,
-) -> Set<Item> {
+  allowances: Allowances,
+) -> Tallies<Item> {
   proved require are_passes_in(passes, results)
 
-  claim every item: Item { result.has(item) == is_sole_suspect(results, item) }
+  claim every item: Item {
+    count_for(result, item) == times_accused(results, allowances, item)
+  }
 
-  var faulty = Set<Item>()
+  var accusations = Tallies<Item>()
   for at, pool in results {
-    invariant every item: Item {
-      faulty.has(item) == any earlier in results[..at] { convicts(results, earlier, item) }
-    }
-
-    if pool.outcome is :failed and sole_uncleared(pool.members, passes) is some(item) {
-      faulty.add(item)
+    if pool.outcome is :failed and sole_uncleared(pool.members, passes, allowances) is some(item) {
+      add_result(edit accusations, [item], at)
     }
   }
 
-  faulty
+  accusations
 }
 
 // A member that's listed twice is still one item.
-fn sole_uncleared<Item: Key + Copy + Owned>(members: [Item], passes: Tallies<Item>) -> Item? {
+fn sole_uncleared<Item: Key + Copy + Owned>(
+  members: [Item],
+  passes: Tallies<Item>,
+  allowances: Allowances,
+) -> Item? {
   claim every item: Item {
     (result == item)
       == (members.has(item)
-        and not passes.has(item)
-        and every other in members { other == item or passes.has(other) })
+        and not has_passed_enough(passes, allowances, item)
+        and every other in members {
+          other == item or has_passed_enough(passes, allowances, other)
+        })
   }
 
-  suspect = try members.first_where(member => not passes.has(member))
-  if members.all(member => member == suspect or passes.has(member)) { suspect } else { none }
+  suspect = try members.first_where(member => not has_passed_enough(passes, allowances, member))
+  is_alone =
+    members.all(member => member == suspect or has_passed_enough(passes, allowances, member))
+  if is_alone { suspect } else { none }
+}
+
+// Too many false passes can't be seen directly. They clear a faulty item, whose failures then look
+// false.
+internal fn exceeds_allowances<Item: Key + Copy + Owned>(
+  results: [PoolResult<Item>],
+  passes: Tallies<Item>,
+  allowances: Allowances,
+) -> Bool {
+  proved require are_passes_in(passes, results)
+
+  claim result == is_impossible(results, allowances)
+
+  var false_failures = Tallies<Item>()
+  for at, pool in results {
+    if pool.outcome is :failed
+        and pool.members.all(member => has_passed_enough(passes, allowances, member)) {
+      add_result(edit false_failures, pool.members, at)
+      if pool.members.is_empty()
+          or pool.members.any(
+            member => count_for(false_failures, member) > allowances.false_failures
+          ) {
+        return true
+      }
+    }
+  }
+
+  false
 }

@@ -4,6 +4,17 @@ pub type Outcome = passed | failed
 
 pub data PoolResult<Item: Key + Copy + Owned> { members: List<Item>, outcome: Outcome }
 
+pub type Allowance = Int where it >= 0
+
+// How often the tests may be wrong. Both count for each item, and not for the whole search.
+pub data Allowances {
+  // The most passed pools that any one faulty item may be in.
+  false_passes: Allowance = 0,
+
+  // The most failed pools with no faulty member that any one item may be in.
+  false_failures: Allowance = 0,
+}
+
 pub spec fn names_only<Item: Key + Copy + Owned>(
   results: [PoolResult<Item>],
   items: [Item],
@@ -46,42 +57,85 @@ pub spec fn times_passed<Item: Key + Copy + Owned>(results: [PoolResult<Item>], 
   results.count(pool => pool.outcome is :passed and pool.members.has(item))
 }
 
-pub spec fn is_cleared<Item: Key + Copy + Owned>(results: [PoolResult<Item>], item: Item) -> Bool {
-  any pool in results { pool.outcome is :passed and pool.members.has(item) }
+pub spec fn is_cleared<Item: Key + Copy + Owned>(
+  results: [PoolResult<Item>],
+  allowances: Allowances,
+  item: Item,
+) -> Bool {
+  times_passed(results, item) > allowances.false_passes
 }
 
 // Whether the pool failed, with the item as its sole uncleared member.
-pub spec fn convicts<Item: Key + Copy + Owned>(
+pub spec fn accuses<Item: Key + Copy + Owned>(
   results: [PoolResult<Item>],
+  allowances: Allowances,
   pool: PoolResult<Item>,
   item: Item,
 ) -> Bool {
   pool.outcome is :failed
     and pool.members.has(item)
-    and not is_cleared(results, item)
-    and every other in pool.members { other == item or is_cleared(results, other) }
+    and not is_cleared(results, allowances, item)
+    and every other in pool.members { other == item or is_cleared(results, allowances, other) }
 }
 
-pub spec fn is_sole_suspect<Item: Key + Copy + Owned>(
+pub spec fn times_accused<Item: Key + Copy + Owned>(
   results: [PoolResult<Item>],
+  allowances: Allowances,
+  item: Item,
+) -> Int {
+  results.count(pool => accuses(results, allowances, pool, item))
+}
+
+pub spec fn is_convicted<Item: Key + Copy + Owned>(
+  results: [PoolResult<Item>],
+  allowances: Allowances,
   item: Item,
 ) -> Bool {
-  any pool in results { convicts(results, pool, item) }
+  times_accused(results, allowances, item) > allowances.false_failures
 }
 
 pub spec fn is_unresolved<Item: Key + Copy + Owned>(
   results: [PoolResult<Item>],
+  allowances: Allowances,
   item: Item,
 ) -> Bool {
-  not is_cleared(results, item) and not is_sole_suspect(results, item)
+  not is_cleared(results, allowances, item) and not is_convicted(results, allowances, item)
 }
 
-// Whether the pool failed, though every one of its members is cleared.
+// Whether the pool failed, though each of its members has been in a pool that passed.
 pub spec fn is_contradicted<Item: Key + Copy + Owned>(
   results: [PoolResult<Item>],
   pool: PoolResult<Item>,
 ) -> Bool {
-  pool.outcome is :failed and every member in pool.members { is_cleared(results, member) }
+  pool.outcome is :failed and every member in pool.members { times_passed(results, member) >= 1 }
+}
+
+// Whether the pool failed, though every one of its members is cleared.
+pub spec fn is_false_failure<Item: Key + Copy + Owned>(
+  results: [PoolResult<Item>],
+  allowances: Allowances,
+  pool: PoolResult<Item>,
+) -> Bool {
+  pool.outcome is :failed
+    and every member in pool.members { is_cleared(results, allowances, member) }
+}
+
+pub spec fn times_failed_falsely<Item: Key + Copy + Owned>(
+  results: [PoolResult<Item>],
+  allowances: Allowances,
+  item: Item,
+) -> Int {
+  results.count(pool => is_false_failure(results, allowances, pool) and pool.members.has(item))
+}
+
+// Whether no set of faults could give these results within the allowances.
+pub spec fn is_impossible<Item: Key + Copy + Owned>(
+  results: [PoolResult<Item>],
+  allowances: Allowances,
+) -> Bool {
+  (any pool in results { pool.outcome is :failed and pool.members.is_empty() }) or any item: Item {
+    times_failed_falsely(results, allowances, item) > allowances.false_failures
+  }
 }
 
 // The same items, each listed once.
@@ -99,11 +153,12 @@ pub spec fn distinct<Item: Exact>(members: [Item]) -> [Item] {
 // fault explains it, those are no likelier to be faulty than the rest, so every member counts.
 pub spec fn suspects_in<Item: Key + Copy + Owned>(
   results: [PoolResult<Item>],
+  allowances: Allowances,
   pool: PoolResult<Item>,
 ) -> [Item] {
-  if any member in pool.members { is_sole_suspect(results, member) } {
+  if any member in pool.members { is_convicted(results, allowances, member) } {
     distinct(pool.members)
   } else {
-    distinct(pool.members).filter(member => not is_cleared(results, member))
+    distinct(pool.members).filter(member => not is_cleared(results, allowances, member))
   }
 }

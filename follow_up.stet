@@ -3,34 +3,41 @@
 
 import ./decode { Verdicts }
 import ./design { times_dealt }
-import ./evidence { PoolResult, distinct, is_cleared, is_sole_suspect, suspects_in }
+import ./evidence { Allowances, PoolResult, distinct, is_cleared, is_convicted, suspects_in }
 import ./limits { Limits, Positive }
 
 // Maps each unresolved item to the size of the largest pool that it may join.
 type Caps<Item: Key + Copy + Owned> = Map<Item, Positive>
 
 // Whether the pool is at most half the number of suspects in each failed pool that one of its
-// members was in. If it passes it clears them, and if it fails it halves the search.
-pub spec fn narrows<Item: Key + Copy + Owned>(pool: [Item], results: [PoolResult<Item>]) -> Bool {
-  every member in pool { is_narrow_for(member, pool.size, results) }
+// members was in. If it passes it counts toward clearing them, and if it fails it halves the
+// search.
+pub spec fn narrows<Item: Key + Copy + Owned>(
+  pool: [Item],
+  results: [PoolResult<Item>],
+  allowances: Allowances,
+) -> Bool {
+  every member in pool { is_narrow_for(member, pool.size, results, allowances) }
 }
 
 spec fn is_narrow_for<Item: Key + Copy + Owned>(
   item: Item,
   size: Int,
   results: [PoolResult<Item>],
+  allowances: Allowances,
 ) -> Bool {
-  every earlier in results { halves(results, earlier, item, size) }
+  every earlier in results { halves(results, allowances, earlier, item, size) }
 }
 
 spec fn halves<Item: Key + Copy + Owned>(
   results: [PoolResult<Item>],
+  allowances: Allowances,
   earlier: PoolResult<Item>,
   item: Item,
   size: Int,
 ) -> Bool {
   if earlier.outcome is :failed and earlier.members.has(item) {
-    size <= max(suspects_in(results, earlier).size / 2, 1)
+    size <= max(suspects_in(results, allowances, earlier).size / 2, 1)
   }
 }
 
@@ -38,12 +45,14 @@ spec fn halves<Item: Key + Copy + Owned>(
 spec fn are_verdicts_on<Item: Key + Copy + Owned>(
   verdicts: Verdicts<Item>,
   results: [PoolResult<Item>],
+  allowances: Allowances,
 ) -> Bool {
   every pool in results {
     every member in pool.members {
-      verdicts.faulty.has(member) == is_sole_suspect(results, member)
+      verdicts.faulty.has(member) == is_convicted(results, allowances, member)
         and verdicts.unresolved.has(member)
-          == (not is_cleared(results, member) and not is_sole_suspect(results, member))
+          == (not is_cleared(results, allowances, member)
+            and not is_convicted(results, allowances, member))
     }
   }
 }
@@ -52,13 +61,14 @@ spec fn are_verdicts_on<Item: Key + Copy + Owned>(
 internal fn plan<Item: Key + Copy + Owned>(
   verdicts: Verdicts<Item>,
   results: [PoolResult<Item>],
+  allowances: Allowances,
   expected_faults: Size,
   limits: Limits,
 ) -> List<List<Item>> {
-  proved require are_verdicts_on(verdicts, results)
+  proved require are_verdicts_on(verdicts, results, allowances)
 
   claim every pool in result {
-    1 <= pool.size <= limits.max_pool_size and narrows(pool, results)
+    1 <= pool.size <= limits.max_pool_size and narrows(pool, results, allowances)
   }
 
   claim every pool in result {
@@ -76,7 +86,7 @@ internal fn plan<Item: Key + Copy + Owned>(
   item_count = verdicts.cleared.size + verdicts.faulty.size + verdicts.unresolved.size
   faults = max(max(expected_faults, verdicts.faulty.size), 1)
   largest = min(half(item_count / faults), limits.max_pool_size)
-  caps = caps_after(results, verdicts, largest)
+  caps = caps_after(results, allowances, verdicts, largest)
   queue = caps.entry_list().sorted_by(entry => entry.value)
 
   // The queue has each unresolved item once, since they're the Map's keys.
@@ -144,13 +154,16 @@ fn cut_into_pools<Item: Key + Copy + Owned>(
 // is thought to be faulty, each may join a pool of half that number.
 fn caps_after<Item: Key + Copy + Owned>(
   results: [PoolResult<Item>],
+  allowances: Allowances,
   verdicts: Verdicts<Item>,
   largest: Positive,
 ) -> Caps<Item> {
-  proved require are_verdicts_on(verdicts, results)
+  proved require are_verdicts_on(verdicts, results, allowances)
 
   claim every item: Item { result.has(item) == verdicts.unresolved.has(item) }
-  claim every item, cap in result { cap <= largest and is_narrow_for(item, cap, results) }
+  claim every item, cap in result {
+    cap <= largest and is_narrow_for(item, cap, results, allowances)
+  }
 
   faulty = Set.of(verdicts.faulty)
   var caps = Caps<Item>()
@@ -158,7 +171,8 @@ fn caps_after<Item: Key + Copy + Owned>(
   for at, pool in results {
     // Caps only fall, so one that's narrow enough for an earlier result stays so.
     invariant every item, cap in caps {
-      cap <= largest and every earlier in results[..at] { halves(results, earlier, item, cap) }
+      cap <= largest
+        and every earlier in results[..at] { halves(results, allowances, earlier, item, cap) }
     }
 
     invariant every item: Item { caps.has(item) == verdicts.unresolved.has(item) }
@@ -173,7 +187,7 @@ fn caps_after<Item: Key + Copy + Owned>(
     suspects = count_distinct(if is_explained { pool.members } else { in_doubt })
     proof same_items_same_count(
       distinct(if is_explained { pool.members } else { in_doubt }),
-      suspects_in(results, pool),
+      suspects_in(results, allowances, pool),
     )
 
     lower_caps(edit caps, in_doubt, half(suspects))

@@ -6,16 +6,18 @@ pub module
 must not panic
 
 import random { Rng }
-import ./contradictions { is_genuine, names_latest_passes }
+import ./contradictions { are_all_contradictions }
 import ./decode { Verdicts }
 import ./design
-import ./evidence { is_cleared, is_contradicted, is_first_unknown, is_sole_suspect, names_only }
+import ./evidence { is_cleared, is_convicted, is_first_unknown, is_impossible, names_only }
 import ./follow_up { narrows }
 import ./limits
 import ./tally
 
 pub type Limits = limits.Limits
 pub type Positive = limits.Positive
+pub type Allowance = evidence.Allowance
+pub type Allowances = evidence.Allowances
 pub type Contradiction = contradictions.Contradiction
 pub type Outcome = evidence.Outcome
 pub type PoolResult<Item: Key + Copy + Owned> = evidence.PoolResult<Item>
@@ -29,6 +31,9 @@ pub data Report<Item: Key + Copy + Owned> {
   // The pools to test next, beginning with the items that have to go in the smallest ones. It's
   // empty exactly when nothing is unresolved.
   next_round: List<List<Item>>,
+
+  // The same list as a refusal would give. These ones are within the allowances.
+  contradictions: List<Contradiction> = [],
 }
 
 pub type SetupError =
@@ -51,7 +56,8 @@ SetupError is Shown {
 pub type ResultsError =
   // Guessing what a stranger is could blame the wrong item, as when a name is misspelled.
   | unknown_item(position: Size, member: Size)
-  // A test that's been wrong once can't be trusted, so no verdicts are given until it's put right.
+  // Tests that err more than they're allowed can't be trusted, so there are no verdicts until the
+  // results are put right.
   | contradictions(List<Contradiction>)
 
 ResultsError is Shown {
@@ -70,20 +76,28 @@ pub type Screening<Item: Key + Copy + Owned> {
   pub readonly items: List<Item>,
   pub readonly expected_faults: Size,
   pub readonly limits: Limits,
+  pub readonly allowances: Allowances,
 } where limits.can_count(items.size)
   claim @items.all_distinct(item => item)
   claim @limits.allow_round_of(@limits.fewest_pools(@items.size))
 
 // expected_faults only sets the sizes of the pools. A wrong guess costs tests, and never makes a
 // verdict wrong.
-pub fn Screening.new(items: [Item], expected_faults: Size, limits: Limits) -> Screening<Item>
-    fails SetupError {
+pub fn Screening.new(
+  items: [Item],
+  expected_faults: Size,
+  limits: Limits,
+  allowances: Allowances = Allowances {},
+) -> Screening<Item> fails SetupError {
   claim succeeds
     == (items.all_distinct(item => item)
       and limits.can_count(items.size)
       and if limits.max_pools is some(most) { limits.have_room(items.size, most) } else { true })
   claim if succeeds {
-    result.items == items and result.expected_faults == expected_faults and result.limits == limits
+    result.items == items
+      and result.expected_faults == expected_faults
+      and result.limits == limits
+      and result.allowances == allowances
   }
 
   claim if not items.all_distinct(item => item) {
@@ -107,7 +121,7 @@ pub fn Screening.new(items: [Item], expected_faults: Size, limits: Limits) -> Sc
   needed = limits.fewest_pools(items.size)
   if limits.max_pools is some(allowed) and needed > allowed { fail :too_few_pools(needed, allowed) }
 
-  Screening { items, expected_faults, limits }
+  Screening { items, expected_faults, limits, allowances }
 }
 
 spec fn is_first_repeat<Item: Exact>(items: [Item], first: Int, second: Int) -> Bool {
@@ -174,34 +188,29 @@ proof fn distinct_items_occur_once<Item: Exact>(items: [Item]) {
 pub fn Screening.interpret(self, results: [PoolResult<Item>]) -> Report<Item> fails ResultsError {
   spec are_all_known = names_only(results, @items)
 
-  claim succeeds == (are_all_known and every pool in results { not is_contradicted(results, pool) })
+  claim succeeds == (are_all_known and not is_impossible(results, @allowances))
   claim if not are_all_known {
     fails :unknown_item(position, member) and is_first_unknown(results, @items, position, member)
   }
 
   claim if are_all_known and fails {
-    fails :contradictions(found)
-      and (every each in found {
-        is_genuine(results, each) and names_latest_passes(results, each)
-      })
-      and found.all_distinct(each => each.failed)
-      and every at, pool in results {
-        is_contradicted(results, pool) == any each in found { each.failed == at }
-      }
+    fails :contradictions(found) and are_all_contradictions(results, found)
   }
 
+  claim if succeeds { are_all_contradictions(results, result.contradictions) }
   claim if succeeds {
-    result.cleared == @items.filter(item => is_cleared(results, item))
-      and result.faulty == @items.filter(item => is_sole_suspect(results, item))
+    result.cleared == @items.filter(item => is_cleared(results, @allowances, item))
+      and result.faulty == @items.filter(item => is_convicted(results, @allowances, item))
       and result.unresolved == @items.filter(
-        item => not is_cleared(results, item) and not is_sole_suspect(results, item)
+        item => not is_cleared(results, @allowances, item)
+          and not is_convicted(results, @allowances, item)
       )
   }
 
   claim if succeeds {
     every pool in result.next_round {
       1 <= pool.size <= @limits.max_pool_size
-        and narrows(pool, results)
+        and narrows(pool, results, @allowances)
         and every item in pool { result.unresolved.has(item) and pool.count_of(item) == 1 }
     }
   }
@@ -219,11 +228,14 @@ pub fn Screening.interpret(self, results: [PoolResult<Item>]) -> Report<Item> fa
   refuse_unknown_items(@items, results)
   passes = tally.passes_in(results)
   found = contradictions.find(results, passes)
-  if not found.is_empty() { fail :contradictions(found) }
-  verdicts = decode.verdicts(@items, results, passes)
-  next_round = follow_up.plan(verdicts, results, @expected_faults, @limits)
+  if not found.is_empty() and decode.exceeds_allowances(results, passes, @allowances) {
+    fail :contradictions(found)
+  }
+
+  verdicts = decode.verdicts(@items, results, passes, @allowances)
+  next_round = follow_up.plan(verdicts, results, @allowances, @expected_faults, @limits)
   Verdicts { cleared, faulty, unresolved } = take verdicts
-  Report { cleared, faulty, unresolved, next_round }
+  Report { cleared, faulty, unresolved, next_round, contradictions: found }
 }
 
 fn refuse_unknown_items<Item: Key + Copy + Owned>(items: [Item], results: [PoolResult<Item>])

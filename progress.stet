@@ -2,9 +2,12 @@
 // be put in, whatever the outcome, and a test of the item by itself settles it.
 
 import ./evidence {
-  PoolResult, distinct, is_cleared, is_contradicted, is_sole_suspect, is_unresolved, suspects_in,
+  Allowances, PoolResult, distinct, is_cleared, is_contradicted, is_convicted, is_unresolved,
+  suspects_in,
 }
 import ./follow_up { narrows }
+
+pub const exact = Allowances {}
 
 // How often a size can be halved until nothing is left, which is 1 + log2(size), rounded down.
 pub spec fn halvings(size: Int) -> Int {
@@ -66,7 +69,7 @@ pub spec fn makes_progress(
     and every item in items {
       times_tested(later, item) + tests_left(results + later, item, max_pool_size)
           <= tests_left(results, item, max_pool_size)
-        and if is_unresolved(results + later, item) { is_unresolved(results, item) }
+        and if is_unresolved(results + later, exact, item) { is_unresolved(results, exact, item) }
     }
 }
 
@@ -80,8 +83,8 @@ pub proof fn a_round_makes_progress(
   require later.size >= 1, every item in items { times_tested(later, item) <= 1 }
   require every pool in later {
     1 <= pool.members.size <= max_pool_size
-      and narrows(pool.members, results)
-      and every item in pool.members { items.has(item) and is_unresolved(results, item) }
+      and narrows(pool.members, results, exact)
+      and every item in pool.members { items.has(item) and is_unresolved(results, exact, item) }
   }
 
   claim makes_progress(results, later, items, max_pool_size)
@@ -113,8 +116,8 @@ proof fn a_test_uses_one_up(
   max_pool_size: Int,
 ) {
   require later.has(tested), tested.members.has(item)
-  require tested.members.size <= max_pool_size, narrows(tested.members, results)
-  require is_unresolved(results, item)
+  require tested.members.size <= max_pool_size, narrows(tested.members, results, exact)
+  require is_unresolved(results, exact, item)
 
   claim tests_left(results + later, item, max_pool_size) < tests_left(results, item, max_pool_size)
 
@@ -134,23 +137,28 @@ proof fn a_test_uses_one_up(
 
 // A planned pool never holds all the uncleared members of a failed one, so it could pass.
 pub proof fn a_suspect_is_left_out(results: [PoolResult<Text>], planned: [Text]) {
-  require narrows(planned, results), every item in planned { is_unresolved(results, item) }
+  require narrows(planned, results, exact),
+    every item in planned { is_unresolved(results, exact, item) }
   require every pool in results { not is_contradicted(results, pool) }
 
   claim every pool in results {
     if pool.outcome is :failed {
-      any member in pool.members { not is_cleared(results, member) and not planned.has(member) }
+      any member in pool.members {
+        not is_cleared(results, exact, member) and not planned.has(member)
+      }
     }
   }
 
   prove every pool in results {
     if pool.outcome is :failed {
-      any member in pool.members { not is_cleared(results, member) and not planned.has(member) }
+      any member in pool.members {
+        not is_cleared(results, exact, member) and not planned.has(member)
+      }
     }
   } by {
-    suspects = suspects_in(results, pool)
-    if every member in pool.members { is_cleared(results, member) or planned.has(member) } {
-      prove not any member in pool.members { is_sole_suspect(results, member) }
+    suspects = suspects_in(results, exact, pool)
+    if every member in pool.members { is_cleared(results, exact, member) or planned.has(member) } {
+      prove not any member in pool.members { is_convicted(results, exact, member) }
       prove suspects.size >= 2
       pigeonhole(suspects, item => item, planned)
     }

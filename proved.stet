@@ -5,11 +5,11 @@
 must not panic
 
 import random { Rng }
-import ./evidence { is_cleared, is_sole_suspect, is_unresolved, names_only }
+import ./evidence { is_cleared, is_convicted, is_unresolved, names_only }
 import ./pools { PoolResult, Report, ResultsError, Screening }
 import ./progress {
-  a_round_makes_progress, a_suspect_is_left_out, halvings, makes_progress, tests_left, times_tested,
-  total_tests_left,
+  a_round_makes_progress, a_suspect_is_left_out, exact, halvings, makes_progress, tests_left,
+  times_tested, total_tests_left,
 }
 
 // Whether a tester who never errs would give these results, if these were the faulty items.
@@ -71,11 +71,11 @@ pub fn unresolved_items_are_in_doubt(
   with_it = screening.items.filter(other => not report.cleared.has(other))
   without_it = with_it.filter(other => other != item)
   prove every pool in results {
-    every member in pool.members { with_it.has(member) != is_cleared(results, member) }
+    every member in pool.members { with_it.has(member) != is_cleared(results, exact, member) }
   }
 
   prove is_explained_by(results, with_it)
-  prove if report.unresolved.has(item) { is_unresolved(results, item) and with_it.has(item) }
+  prove if report.unresolved.has(item) { is_unresolved(results, exact, item) and with_it.has(item) }
   prove if report.unresolved.has(item) { is_explained_by(results, without_it) }
   proof_only(
     if report.unresolved.has(item) {
@@ -107,7 +107,9 @@ pub fn no_test_is_wasted(
   prove if report.next_round.has(pool) {
     every earlier in results {
       if earlier.outcome is :failed {
-        any member in earlier.members { not is_cleared(results, member) and not pool.has(member) }
+        any member in earlier.members {
+          not is_cleared(results, exact, member) and not pool.has(member)
+        }
       }
     }
   } by {
@@ -115,7 +117,7 @@ pub fn no_test_is_wasted(
   }
 
   prove every earlier in results {
-    every member in earlier.members { failing.has(member) != is_cleared(results, member) }
+    every member in earlier.members { failing.has(member) != is_cleared(results, exact, member) }
   }
 
   prove is_explained_by(results, failing)
@@ -184,7 +186,7 @@ pub fn follow_rounds(
 
     invariant if screening.limits.max_pools is none {
       every item in items {
-        if is_unresolved(results, item) {
+        if is_unresolved(results, exact, item) {
           rounds + tests_left(results, item, largest) <= halvings(largest)
         }
       }
@@ -218,13 +220,13 @@ fn run_next_round(
   claim if succeeds { names_only(result, items) }
   claim if succeeds and mistakes.is_empty() { is_explained_by(result, faults) }
   claim if succeeds {
-    result.is_empty() == every item in items { not is_unresolved(results, item) }
+    result.is_empty() == every item in items { not is_unresolved(results, exact, item) }
   }
 
   claim if succeeds and not result.is_empty() { makes_progress(results, result, items, largest) }
   claim if succeeds and screening.limits.max_pools is none {
     every item in items {
-      if is_unresolved(results, item) { times_tested(result, item) == 1 }
+      if is_unresolved(results, exact, item) { times_tested(result, item) == 1 }
     }
   }
 
@@ -244,7 +246,7 @@ fn last_report(
   faults: [Text],
 ) -> Report<Text> fails ResultsError {
   proved require names_only(results, screening.items)
-  proved require every item in screening.items { not is_unresolved(results, item) }
+  proved require every item in screening.items { not is_unresolved(results, exact, item) }
 
   claim if fails { fails :contradictions(_) }
   claim if succeeds { result.unresolved.is_empty() }
@@ -255,8 +257,8 @@ fn last_report(
   report = screening.interpret(results)
   prove if is_explained_by(results, faults) {
     every item in screening.items {
-      is_sole_suspect(results, item) == faults.has(item)
-        and is_cleared(results, item) != faults.has(item)
+      is_convicted(results, exact, item) == faults.has(item)
+        and is_cleared(results, exact, item) != faults.has(item)
     }
   }
 

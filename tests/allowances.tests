@@ -1,0 +1,146 @@
+// Results that may be wrong, within the allowances and beyond them.
+
+import pools {
+  Allowance, Allowances, Contradiction, Limits, PoolResult, Report, ResultsError, Screening,
+}
+
+// Each letter is an item.
+fn screening_of(items: Str, false_passes: Allowance, false_failures: Allowance) -> Screening<Char> {
+  limits = Limits { pools_per_item: 1, max_pool_size: 10 }
+  Screening<Char>.new(items.char_list(), 1, limits, Allowances { false_passes, false_failures })
+}
+
+fn passed(members: Str) -> PoolResult<Char> {
+  PoolResult { members: members.char_list(), outcome: :passed }
+}
+
+fn failed(members: Str) -> PoolResult<Char> {
+  PoolResult { members: members.char_list(), outcome: :failed }
+}
+
+fn contradicts(at: Size, passes: [Size]) -> Contradiction {
+  Contradiction { failed: at, passed: passes }
+}
+
+test "an item is cleared by more passes than may be false, and a repeated member counts once" {
+  screening = screening_of("ABC", false_passes: 1, false_failures: 0)
+  results = [passed("ABB"), passed("AC")]
+  expect screening.interpret(results) == Report<Char> {
+    cleared: ['A'],
+    faulty: [],
+    unresolved: ['B', 'C'],
+    next_round: [['B'], ['C']],
+  }
+
+  expect screening.interpret(results + [passed("AC")])
+    == Report<Char> { cleared: ['A', 'C'], faulty: [], unresolved: ['B'], next_round: [['B']] }
+}
+
+test "a sole suspect is tested again while its failures could be false" {
+  screening = screening_of("AB", false_passes: 0, false_failures: 1)
+  results = [passed("A"), failed("AB")]
+  expect screening.interpret(results)
+    == Report<Char> { cleared: ['A'], faulty: [], unresolved: ['B'], next_round: [['B']] }
+
+  expect screening.interpret(results + [failed("B")])
+    == Report<Char> { cleared: ['A'], faulty: ['B'], unresolved: [], next_round: [] }
+
+  expect screening.interpret(results + [passed("B")]) == Report<Char> {
+    cleared: ['A', 'B'],
+    faulty: [],
+    unresolved: [],
+    next_round: [],
+    contradictions: [contradicts(1, [0, 2])],
+  }
+}
+
+test "a contradiction is reported before its members are cleared" {
+  screening = screening_of("ABC", false_passes: 1, false_failures: 0)
+  results = [passed("ABC"), failed("AB")]
+  expect screening.interpret(results) == Report<Char> {
+    cleared: [],
+    faulty: [],
+    unresolved: ['A', 'B', 'C'],
+    next_round: [['A'], ['B'], ['C']],
+    contradictions: [contradicts(1, [0])],
+  }
+
+  expect screening.interpret(results + [passed("BC")]) == Report<Char> {
+    cleared: ['B', 'C'],
+    faulty: ['A'],
+    unresolved: [],
+    next_round: [],
+    contradictions: [contradicts(1, [0, 2])],
+  }
+}
+
+test "false failures are counted for each item, and not for the whole search" {
+  screening = screening_of("ABCD", false_passes: 0, false_failures: 1)
+  results = [passed("ABCD"), failed("AB"), failed("CD")]
+  expect screening.interpret(results) == Report<Char> {
+    cleared: screening.items,
+    faulty: [],
+    unresolved: [],
+    next_round: [],
+    contradictions: [contradicts(1, [0]), contradicts(2, [0])],
+  }
+
+  all_three: List<Contradiction> = [contradicts(1, [0]), contradicts(2, [0]), contradicts(3, [0])]
+  expect screening.interpret(results + [failed("BC")]) fails ResultsError.contradictions(all_three)
+  lenient = screening_of("ABCD", false_passes: 0, false_failures: 2)
+  expect lenient.interpret(results + [failed("BC")]) == Report<Char> {
+    cleared: screening.items,
+    faulty: [],
+    unresolved: [],
+    next_round: [],
+    contradictions: all_three,
+  }
+}
+
+test "an item whose results disagree is retested, until they're beyond the allowances" {
+  screening = screening_of("A", false_passes: 1, false_failures: 1)
+  results = [failed("A"), passed("A")]
+  expect screening.interpret(results) == Report<Char> {
+    cleared: [],
+    faulty: [],
+    unresolved: ['A'],
+    next_round: [['A']],
+    contradictions: [contradicts(0, [1])],
+  }
+
+  expect screening.interpret(results + [failed("A")]) == Report<Char> {
+    cleared: [],
+    faulty: ['A'],
+    unresolved: [],
+    next_round: [],
+    contradictions: [contradicts(0, [1]), contradicts(2, [1])],
+  }
+
+  too_many = results[..] + [failed("A"), passed("A")]
+  expect screening.interpret(too_many) fails ResultsError.contradictions([
+    contradicts(0, [3]),
+    contradicts(2, [3]),
+  ])
+}
+
+test "no allowance excuses an empty pool that failed, or an unknown item" {
+  screening = screening_of("AB", false_passes: 5, false_failures: 5)
+  expect screening.interpret([failed("")]) fails ResultsError.contradictions([contradicts(0, [])])
+  expect screening.interpret([failed(""), passed("AZ")]) fails :unknown_item(1, 1)
+}
+
+test "a refusal also lists the contradictions that are within the allowances" {
+  screening = screening_of("AB", false_passes: 1, false_failures: 0)
+  results = [passed("AB"), failed("B"), passed("A"), failed("A")]
+  expect screening.interpret(results) fails ResultsError.contradictions([
+    contradicts(1, [0]),
+    contradicts(3, [2]),
+  ])
+}
+
+test "an allowance is any whole number from 0 up, and 0 if it's left out" {
+  expect Allowances {} == Allowances { false_passes: 0, false_failures: 0 }
+  expect Allowance.of(-1) is none
+  screening = screening_of("A", false_passes: Int.max_value(), false_failures: Int.max_value())
+  expect screening.interpret([passed("A"), failed("A")]).next_round == [['A']]
+}

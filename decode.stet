@@ -1,7 +1,9 @@
 // Works out which items are cleared, faulty and unresolved. The verdicts rest on the results and
 // the allowances, and never on the expected number of faults.
 
-import ./evidence { Allowances, PoolResult, is_cleared, is_convicted, is_impossible, times_accused }
+import ./evidence {
+  Allowances, PoolResult, is_cleared, is_convicted, is_impossible, is_overruled, times_accused,
+}
 import ./tally { Tallies, add_result, are_passes_in, count_for }
 
 pub data Verdicts<Item: Key + Copy + Owned> {
@@ -113,4 +115,45 @@ internal fn exceeds_allowances<Item: Key + Copy + Owned>(
   }
 
   false
+}
+
+// Returns the positions of the results that the verdicts show to be wrong.
+internal fn overruled<Item: Key + Copy + Owned>(
+  results: [PoolResult<Item>],
+  passes: Tallies<Item>,
+  allowances: Allowances,
+  faulty: [Item],
+) -> List<Size> {
+  proved require are_passes_in(passes, results)
+  proved require every pool in results {
+    every member in pool.members {
+      faulty.has(member) == is_convicted(results, allowances, member)
+    }
+  }
+
+  claim are_all_overruled(results, allowances, result)
+
+  faults = Set.of(faulty)
+  var positions = List<Size>()
+  for at, pool in results {
+    is_wrong = match pool.outcome {
+      :passed => pool.members.any(member => faults.has(member))
+      :failed => pool.members.all(member => has_passed_enough(passes, allowances, member))
+    }
+
+    if is_wrong { positions.push(at) }
+  }
+
+  positions
+}
+
+// Whether these are just the positions of the overruled results, in rising order.
+pub spec fn are_all_overruled<Item: Key + Copy + Owned>(
+  results: [PoolResult<Item>],
+  allowances: Allowances,
+  positions: [Size],
+) -> Bool {
+  (every at in positions { at < results.size })
+    and (every i in 1..positions.size { positions[i - 1] < positions[i] })
+    and every at, pool in results { positions.has(at) == is_overruled(results, allowances, pool) }
 }

@@ -138,6 +138,17 @@ pub spec fn is_impossible<Item: Key + Copy + Owned>(
   }
 }
 
+// Whether the verdicts show that this result is wrong.
+pub spec fn is_overruled<Item: Key + Copy + Owned>(
+  results: [PoolResult<Item>],
+  allowances: Allowances,
+  pool: PoolResult<Item>,
+) -> Bool {
+  is_false_failure(results, allowances, pool)
+    or (pool.outcome is :passed
+      and any member in pool.members { is_convicted(results, allowances, member) })
+}
+
 // The same items, each listed once.
 pub spec fn distinct<Item: Exact>(members: [Item]) -> [Item] {
   claim result.all_distinct(item => item)

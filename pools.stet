@@ -7,7 +7,7 @@ must not panic
 
 import random { Rng }
 import ./contradictions { are_all_contradictions }
-import ./decode { Verdicts }
+import ./decode { Verdicts, are_all_overruled }
 import ./design
 import ./evidence { is_cleared, is_convicted, is_first_unknown, is_impossible, names_only }
 import ./follow_up { narrows }
@@ -34,6 +34,10 @@ pub data Report<Item: Key + Copy + Owned> {
 
   // The same list as a refusal would give. These ones are within the allowances.
   contradictions: List<Contradiction> = [],
+
+  // The positions of the results that the verdicts show to be wrong, in rising order: each passed
+  // pool with a faulty member, and each failed pool whose members are all cleared.
+  overruled: List<Size> = [],
 }
 
 pub type SetupError =
@@ -198,6 +202,7 @@ pub fn Screening.interpret(self, results: [PoolResult<Item>]) -> Report<Item> fa
   }
 
   claim if succeeds { are_all_contradictions(results, result.contradictions) }
+  claim if succeeds { are_all_overruled(results, @allowances, result.overruled) }
   claim if succeeds {
     result.cleared == @items.filter(item => is_cleared(results, @allowances, item))
       and result.faulty == @items.filter(item => is_convicted(results, @allowances, item))
@@ -234,8 +239,16 @@ pub fn Screening.interpret(self, results: [PoolResult<Item>]) -> Report<Item> fa
 
   verdicts = decode.verdicts(@items, results, passes, @allowances)
   next_round = follow_up.plan(verdicts, results, @allowances, @expected_faults, @limits)
+
+  // If no results contradict each other, none can be overruled, so they needn't be read again.
+  overruled: List<Size> = if found.is_empty() {
+    []
+  } else {
+    decode.overruled(results, passes, @allowances, verdicts.faulty)
+  }
+
   Verdicts { cleared, faulty, unresolved } = take verdicts
-  Report { cleared, faulty, unresolved, next_round, contradictions: found }
+  Report { cleared, faulty, unresolved, next_round, contradictions: found, overruled }
 }
 
 fn refuse_unknown_items<Item: Key + Copy + Owned>(items: [Item], results: [PoolResult<Item>])

@@ -51,6 +51,7 @@ test "a sole suspect is tested again while its failures could be false" {
     unresolved: [],
     next_round: [],
     contradictions: [contradicts(1, [0, 2])],
+    overruled: [1],
   }
 }
 
@@ -71,6 +72,7 @@ test "a contradiction is reported before its members are cleared" {
     unresolved: [],
     next_round: [],
     contradictions: [contradicts(1, [0, 2])],
+    overruled: [0],
   }
 }
 
@@ -83,6 +85,7 @@ test "false failures are counted for each item, and not for the whole search" {
     unresolved: [],
     next_round: [],
     contradictions: [contradicts(1, [0]), contradicts(2, [0])],
+    overruled: [1, 2],
   }
 
   all_three: List<Contradiction> = [contradicts(1, [0]), contradicts(2, [0]), contradicts(3, [0])]
@@ -94,6 +97,7 @@ test "false failures are counted for each item, and not for the whole search" {
     unresolved: [],
     next_round: [],
     contradictions: all_three,
+    overruled: [1, 2, 3],
   }
 }
 
@@ -114,6 +118,7 @@ test "an item whose results disagree is retested, until they're beyond the allow
     unresolved: [],
     next_round: [],
     contradictions: [contradicts(0, [1]), contradicts(2, [1])],
+    overruled: [1],
   }
 
   too_many = results[..] + [failed("A"), passed("A")]
@@ -143,4 +148,11 @@ test "an allowance is any whole number from 0 up, and 0 if it's left out" {
   expect Allowance.of(-1) is none
   screening = screening_of("A", false_passes: Int.max_value(), false_failures: Int.max_value())
   expect screening.interpret([passed("A"), failed("A")]).next_round == [['A']]
+}
+
+test "overruled passes and failures are listed together, in rising order" {
+  screening = screening_of("AB", false_passes: 1, false_failures: 1)
+  results = [failed("B"), passed("AB"), failed("A"), passed("B"), failed("AB"), passed("")]
+  expect screening.interpret(results).overruled == [0, 1]
+  expect screening.interpret(results.reversed()).overruled == [4, 5]
 }

@@ -1,8 +1,9 @@
 // Compares the verdicts with a model that shares no rule with the code. It tries every set of
 // faults, and keeps the ones that would have given the results.
 
-import pools { Contradiction, ResultsError }
-import ./helpers { failed, numbers, passed, screening_of }
+import pools { Allowances, Contradiction, PoolResult, ResultsError, Screening }
+import random
+import ./helpers { failed, numbers, passed, roomy, screening_of }
 
 const item_count = 5
 
@@ -30,15 +31,18 @@ fn contradictions_in(tests: [(Mask, Bool)]) -> List<Contradiction> {
   found
 }
 
+fn results_of(tests: [(Mask, Bool)]) -> List<PoolResult<Int>> {
+  tests.map(((pool, has_failed)) => {
+    if has_failed { failed(items_in(pool)) } else { passed(items_in(pool)) }
+  })
+}
+
 fn compare_with_model(tests: [(Mask, Bool)]) {
   possible = numbers(32).filter(faults => {
     tests.all(((pool, has_failed)) => has_failed == ((pool & faults) != 0))
   })
 
-  results = tests.map(((pool, has_failed)) => {
-    if has_failed { failed(items_in(pool)) } else { passed(items_in(pool)) }
-  })
-
+  results = results_of(tests)
   screening = screening_of(item_count)
   if possible.is_empty() {
     expect screening.interpret(results) fails ResultsError.contradictions(contradictions_in(tests))
@@ -59,6 +63,7 @@ fn compare_with_model(tests: [(Mask, Bool)]) {
 
   report = screening.interpret(results)
   expect (report.cleared, report.faulty, report.unresolved) == (cleared, faulty, unresolved)
+  expect report.contradictions.is_empty() and report.overruled.is_empty()
 }
 
 test "the verdicts on any results are exactly what's certain" (tests: List<(Mask, Bool)>) {
@@ -68,4 +73,72 @@ test "the verdicts on any results are exactly what's certain" (tests: List<(Mask
 // Most results that are drawn at random contradict each other, so these come from real faults.
 test "the verdicts on true results are exactly what's certain" (faults: Mask, pools: List<Mask>) {
   compare_with_model(pools.map(pool => (pool, (pool & faults) != 0)))
+}
+
+// Whether these faults could give the results, with no more errors than are allowed.
+fn could_give(faults: Int, tests: [(Mask, Bool)], allowances: Allowances) -> Bool {
+  not tests.has((0, true)) and numbers(item_count).all(item => {
+    errors = tests.count(((pool, has_failed)) => {
+      has(pool, item)
+        and if has(faults, item) { not has_failed } else { has_failed and (pool & faults) == 0 }
+    })
+
+    errors <= if has(faults, item) { allowances.false_passes } else { allowances.false_failures }
+  })
+}
+
+// Returns false if the results are refused.
+fn compare_allowing(allowances: Allowances, tests: [(Mask, Bool)]) -> Bool {
+  possible = numbers(32).filter(faults => could_give(faults, tests, allowances))
+  screening = Screening<Int>.new(numbers(item_count), 1, roomy, allowances)
+  results = results_of(tests)
+  if possible.is_empty() {
+    expect screening.interpret(results) fails ResultsError.contradictions(contradictions_in(tests))
+    return false
+  }
+
+  // An item is cleared if it's in no possible set of faults.
+  report = screening.interpret(results)
+  cleared = screening.items.filter(item => not possible.any(faults => has(faults, item)))
+  uncleared = possible.max() else panic("there's a possible set")
+
+  // A faulty item is in them all. So may an unresolved one be, if a failure can't be false because
+  // another member has used up its allowance. So this counts the failures as README.md does.
+  faulty = screening.items.filter(item => {
+    tests.count(((pool, has_failed)) => has_failed and (pool & uncleared) == 1 << item)
+      > allowances.false_failures
+  })
+
+  expect faulty.all(item => possible.all(faults => has(faults, item)))
+  expect report.cleared == cleared and report.faulty == faulty
+  expect report.unresolved
+    == screening.items.filter(item => not cleared.has(item) and not faulty.has(item))
+  expect report.contradictions == contradictions_in(tests)
+
+  overruled = numbers(tests.size).filter(at => {
+    members = results[at].members
+    if tests[at].1 {
+      members.all(item => cleared.has(item))
+    } else {
+      members.any(item => faulty.has(item))
+    }
+  })
+
+  expect report.overruled.map(at => Int(at)) == overruled
+  true
+}
+
+test "with allowances, the report is the model's, and every verdict is certain" (seed: u32) {
+  var rng = random.new(seed)
+  for _ in 0..10 {
+    allowances = Allowances { false_passes: rng.below(3), false_failures: rng.below(3) }
+    faults = rng.below(32) & rng.below(32)
+
+    // Results are added until they're refused, and a fifth of them are wrong.
+    var tests = List<(Mask, Bool)>()
+    while tests.size < 20 and compare_allowing(allowances, tests) {
+      pool: Mask = rng.below(32) & rng.below(32)
+      tests.push((pool, ((pool & faults) != 0) != rng.chance(0.2)))
+    }
+  }
 }

@@ -1,12 +1,18 @@
-// Runs a whole search at a size where a quadratic step would never finish.
+// Runs whole searches at a size where a quadratic step would never finish.
 
-import pools { Limits, PoolResult, Screening }
+import pools { Allowances, Limits, PoolResult, Screening }
 import random
 
 fn main() -> u8 {
+  one_of_each = Allowances { false_passes: 1, false_failures: 1 }
+  if finds_every_fault(Allowances {}) and finds_every_fault(one_of_each) { 0 } else { 1 }
+}
+
+fn finds_every_fault(allowances: Allowances) -> Bool {
   items = List.filled_by(1_000_000, number => number)
   limits = Limits { pools_per_item: 4, max_pool_size: 100 }
-  screening = Screening<Int>.new(items, expected_faults: 5000, limits: limits)
+  screening =
+    Screening<Int>.new(items, expected_faults: 5000, limits: limits, allowances: allowances)
 
   var rng = random.new(1), results = List<PoolResult<Int>>()
   faults = Set.of(rng.sample(items, 5000))
@@ -20,7 +26,7 @@ fn main() -> u8 {
     report = screening.interpret(results)
     if report.next_round.is_empty() {
       Console.print("found {report.faulty.size} faults in {results.size} tests")
-      return if Set.of(report.faulty) == faults and report.unresolved.is_empty() { 0 } else { 1 }
+      return Set.of(report.faulty) == faults and report.unresolved.is_empty()
     }
 
     round = report.next_round

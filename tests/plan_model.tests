@@ -1,7 +1,7 @@
 // Compares the next round with a slow model. The claims say how large a pool may be, and this also
 // fixes how large it is, which items come first and which wait.
 
-import pools { Limits, PoolResult, Report, Screening }
+import pools { Allowances, Limits, PoolResult, Report, Screening }
 import random { Rng }
 import ./helpers { failed, numbers, passed }
 
@@ -41,7 +41,7 @@ fn model_cap(
 ) -> Int {
   var smallest = item_count / max(max(screening.expected_faults, report.faulty.size), 1)
   for pool in results {
-    if not pool.members.has(item) { continue }
+    if pool.outcome is :passed or not pool.members.has(item) { continue }
     is_explained = report.faulty.any(fault => pool.members.has(fault))
     group = if is_explained { screening.items } else { report.unresolved }
     smallest = min(smallest, group.count(other => pool.members.has(other)))
@@ -60,7 +60,7 @@ fn true_results(edit rng: Rng) -> List<PoolResult<Int>> {
   })
 }
 
-fn any_screening(edit rng: Rng) -> Screening<Int> {
+fn any_screening(edit rng: Rng, allowances: Allowances = Allowances {}) -> Screening<Int> {
   max_pool_size = 2 + rng.below(14)
   max_pools = if rng.chance(0.5) {
     none
@@ -68,11 +68,8 @@ fn any_screening(edit rng: Rng) -> Screening<Int> {
     some(item_count.ceil_div(max_pool_size) + rng.below(3))
   }
 
-  Screening<Int>.new(numbers(item_count), rng.below(4), Limits {
-    pools_per_item: 1,
-    max_pool_size,
-    max_pools,
-  })
+  limits = Limits { pools_per_item: 1, max_pool_size, max_pools }
+  Screening<Int>.new(numbers(item_count), rng.below(4), limits, allowances)
 }
 
 test "the next round is the model's" (seed: u32) {
@@ -85,7 +82,9 @@ test "the next round is the model's" (seed: u32) {
   }
 }
 
-test "repeating or reordering results or their members changes nothing" (seed: u32) {
+test "with no allowances, repeating or reordering results or their members changes nothing" (
+  seed: u32,
+) {
   var rng = random.new(seed)
   for _ in 0..20 {
     screening = any_screening(edit rng)
@@ -98,5 +97,40 @@ test "repeating or reordering results or their members changes nothing" (seed: u
     }
 
     expect screening.interpret(jumbled) == screening.interpret(results)
+  }
+}
+
+test "with allowances, the next round is the model's, in whatever order the results come" (
+  seed: u32,
+) {
+  var rng = random.new(seed)
+  for _ in 0..20 {
+    allowances = Allowances { false_passes: rng.below(3), false_failures: rng.below(3) }
+    screening = any_screening(edit rng, allowances)
+
+    // Some results are repeated, so that there are verdicts. They're then mixed with wrong ones.
+    var results = true_results(edit rng).flat_map(pool => List.filled(rng.between(1, 3), pool))
+    for edit pool in results {
+      if rng.chance(0.1) {
+        pool.outcome = if pool.outcome is :passed { :failed } else { :passed }
+      }
+    }
+
+    var jumbled = copy results
+    rng.shuffle(edit jumbled)
+    for edit pool in jumbled {
+      pool.members = pool.members + pool.members
+      rng.shuffle(edit pool.members)
+    }
+
+    report = screening.interpret(results) catch :contradictions(_) {
+      expect screening.interpret(jumbled) fails :contradictions(_)
+      continue
+    }
+
+    expect report.next_round == model_round(screening, results, report)
+    other = screening.interpret(jumbled)
+    expect Report { ..other, contradictions: report.contradictions, overruled: report.overruled }
+      == report
   }
 }

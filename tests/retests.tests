@@ -1,0 +1,151 @@
+// Whole searches with allowances, in which the tester may be wrong.
+
+import pools { Allowances, Limits, PoolResult, Report, Screening }
+import random { Rng }
+import ./helpers { failed, numbers, passed }
+
+const one_of_each = Allowances { false_passes: 1, false_failures: 1 }
+
+fn thousand_items(allowances: Allowances) -> Screening<Int> {
+  Screening<Int>.new(numbers(1000), 5, Limits { pools_per_item: 4, max_pool_size: 100 }, allowances)
+}
+
+// `wrong` has the positions of the results that the tester got wrong.
+data Search { report: Report<Int>, tests: Int, wrong: List<Size> }
+
+// `errs` is given each result's position, its pool and whether that should fail. Every round is
+// checked against the limits, and so is the length of the search.
+fn search(
+  screening: Screening<Int>,
+  faults: [Int],
+  seed: Int,
+  errs: fn(Int, [Int], Bool) -> Bool,
+) -> Search {
+  limits = screening.limits
+  var most_tests = 1 + screening.allowances.false_passes + screening.allowances.false_failures
+  var size: Int = limits.max_pool_size
+  while size > 1 {
+    size /= 2
+    most_tests += 1
+  }
+
+  var rng = random.new(seed), results = List<PoolResult<Int>>(), wrong = List<Size>()
+  var round = screening.first_round(edit rng), later_rounds = 0, later_tests = Map<Int, Int>()
+  loop {
+    for pool in round {
+      has_fault = pool.any(item => faults.has(item))
+      is_wrong = errs(results.size, pool, has_fault)
+      if is_wrong { wrong.push(results.size) }
+      results.push(if has_fault != is_wrong { failed(pool) } else { passed(pool) })
+    }
+
+    report = screening.interpret(results)
+    expect report.next_round.is_empty() == report.unresolved.is_empty()
+    if report.next_round.is_empty() { return Search { report, tests: results.size, wrong } }
+    round = report.next_round
+    later_rounds += 1
+    for item in round.flat_map(pool => copy pool) { later_tests.increment(item) }
+    expect later_tests.all((_, count) => count <= most_tests)
+    expect round.all(pool => 1 <= pool.size <= limits.max_pool_size)
+    expect if limits.max_pools is some(most) {
+      round.size <= most
+    } else {
+      later_rounds <= most_tests
+    }
+  }
+}
+
+test "the allowances don't change the first round" {
+  allowances = Allowances { false_passes: each(0, 1, 9), false_failures: each(0, 1, 9) }
+  var rng = random.new(1), same = random.new(1)
+  expect thousand_items(allowances).first_round(edit rng)
+    == thousand_items(Allowances {}).first_round(edit same)
+}
+
+test "any one wrong result, in any round, is overruled, and the five faults are found" {
+  set_time_limit(120s)
+  seed = each(1..=3)
+  screening = thousand_items(one_of_each)
+  var rng = random.new(-seed)
+  faults = rng.sample(screening.items, 5).sorted()
+  for mistake in 0..search(screening, faults, seed, (_, _, _) => false).tests {
+    report = search(screening, faults, seed, (at, _, _) => at == mistake).report
+    expect report.faulty == faults and report.cleared.size == 995
+    expect report.overruled == [mistake]
+  }
+}
+
+// The long-run means are 94.7 and 63.0 tests.
+test "retests are pooled, so they cost less than searching twice" {
+  set_time_limit(120s)
+  (allowances, most) = each((one_of_each, 100), (Allowances { false_failures: 1 }, 66))
+  screening = thousand_items(allowances)
+  var rng = random.new(0), tests = 0
+  for seed in 1..=200 {
+    faults = rng.sample(screening.items, 5).sorted()
+    done = search(screening, faults, seed, (_, _, _) => false)
+    expect done.report.faulty == faults and done.report.cleared.size == 995
+    expect done.report.contradictions.is_empty() and done.report.overruled.is_empty()
+    tests += done.tests
+  }
+
+  expect tests <= most * 200
+}
+
+fn any_screening(edit rng: Rng) -> Screening<Int> {
+  pools_per_item = rng.between(1, 3)
+  max_pool_size = rng.between(1, 24)
+  fewest = (24 * pools_per_item).ceil_div(max_pool_size)
+  max_pools = if rng.chance(0.5) { none } else { some(fewest + rng.below(3)) }
+  limits = Limits { pools_per_item, max_pool_size, max_pools }
+  allowances = Allowances { false_passes: rng.below(4), false_failures: rng.below(4) }
+  Screening<Int>.new(numbers(24), rng.below(4), limits, allowances)
+}
+
+test "a tester who errs as often as is allowed still finds exactly the faults" (seed: u32) {
+  var rng = random.new(seed)
+  screening = any_screening(edit rng)
+  faults = rng.sample(screening.items, rng.below(8)).sorted()
+  eagerness = if rng.chance(0.5) { 1.0 } else { 0.3 }
+  var errors = List.filled(screening.items.size, 0)
+  done = search(screening, faults, seed, (_, pool, has_fault) => {
+    charged = pool.filter(item => faults.has(item) == has_fault)
+    allowed = if has_fault {
+      screening.allowances.false_passes
+    } else {
+      screening.allowances.false_failures
+    }
+
+    errs = charged.all(item => errors[item] < allowed) and rng.chance(eagerness)
+    if errs {
+      for item in charged { errors[item] += 1 }
+    }
+
+    errs
+  })
+
+  expect done.report.faulty == faults
+  expect done.report.cleared == screening.items.filter(item => not faults.has(item))
+  expect done.report.overruled == done.wrong
+}
+
+test "a tester who answers at random gets an end or a refusal, within the limits" (seed: u32) {
+  var rng = random.new(seed)
+  screening = any_screening(edit rng)
+  failure_rate = rng.float()
+  _ = search(
+    screening,
+    [],
+    seed,
+    (_, _, _) => rng.chance(failure_rate),
+  ) catch :contradictions(found) {
+    expect not found.is_empty()
+  }
+}
+
+test "errors beyond the allowances can go unnoticed" {
+  screening =
+    Screening<Int>.new([0], 1, Limits { pools_per_item: 1, max_pool_size: 1 }, one_of_each)
+  report = search(screening, [0], 1, (_, _, _) => true).report
+  expect report.cleared == [0] and report.contradictions.is_empty() and report.overruled.is_empty()
+}

@@ -2,7 +2,8 @@
 // the allowances, and never on the expected number of faults.
 
 import ./evidence {
-  Allowances, PoolResult, is_cleared, is_convicted, is_impossible, is_overruled, times_accused,
+  Allowances, PoolResult, accuses, is_cleared, is_convicted, is_false_failure, is_impossible,
+  is_overruled, times_accused,
 }
 import ./tally { Tallies, add_result, are_passes_in, count_for }
 
@@ -60,6 +61,12 @@ fn accusations_in<Item: Key + Copy + Owned>(
 
   var accusations = Tallies<Item>()
   for at, pool in results {
+    invariant every _, tally in accusations { tally.latest < at }
+    invariant every item: Item {
+      count_for(accusations, item)
+        == results[..at].count(earlier => accuses(results, allowances, earlier, item))
+    }
+
     if pool.outcome is :failed and sole_uncleared(pool.members, passes, allowances) is some(item) {
       add_result(edit accusations, [item], at)
     }
@@ -102,15 +109,24 @@ internal fn exceeds_allowances<Item: Key + Copy + Owned>(
 
   var false_failures = Tallies<Item>()
   for at, pool in results {
+    invariant every _, tally in false_failures { tally.latest < at }
+    invariant every item: Item {
+      count_for(false_failures, item) == results[..at].count(
+        earlier => is_false_failure(results, allowances, earlier) and earlier.members.has(item)
+      )
+    }
+
+    invariant every item: Item { count_for(false_failures, item) <= allowances.false_failures }
+    invariant every earlier in results[..at] {
+      earlier.outcome is :passed or not earlier.members.is_empty()
+    }
+
     if pool.outcome is :failed
         and pool.members.all(member => has_passed_enough(passes, allowances, member)) {
       add_result(edit false_failures, pool.members, at)
-      if pool.members.is_empty()
-          or pool.members.any(
-            member => count_for(false_failures, member) > allowances.false_failures
-          ) {
-        return true
-      }
+      most = allowances.false_failures
+      is_one_too_many = pool.members.any(member => count_for(false_failures, member) > most)
+      if is_one_too_many or pool.members.is_empty() { return true }
     }
   }
 

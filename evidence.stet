@@ -149,6 +149,27 @@ pub spec fn is_overruled<Item: Key + Copy + Owned>(
       and any member in pool.members { is_convicted(results, allowances, member) })
 }
 
+// A faulty item that has passed contradicts each failure that it's accused by.
+pub proof fn only_contradictions_overrule<Item: Key + Copy + Owned>(
+  results: [PoolResult<Item>],
+  allowances: Allowances,
+) {
+  claim if any pool in results { is_overruled(results, allowances, pool) } {
+    any pool in results { is_contradicted(results, pool) }
+  }
+
+  if results.first_where(pool => is_overruled(results, allowances, pool)) is some(wrong)
+      and wrong.outcome is :passed
+      and wrong.members.first_where(member => is_convicted(results, allowances, member))
+        is some(fault) {
+    prove times_passed(results, fault) >= 1
+    prove any pool in results { accuses(results, allowances, pool, fault) }
+    prove every pool in results {
+      if accuses(results, allowances, pool, fault) { is_contradicted(results, pool) }
+    }
+  }
+}
+
 // The same items, each listed once.
 pub spec fn distinct<Item: Exact>(members: [Item]) -> [Item] {
   claim result.all_distinct(item => item)

@@ -241,6 +241,7 @@ pub fn Screening.interpret(self, results: [PoolResult<Item>]) -> Report<Item> fa
   next_round = follow_up.plan(verdicts, results, @allowances, @expected_faults, @limits)
 
   // If no results contradict each other, none can be overruled, so they needn't be read again.
+  proof evidence.only_contradictions_overrule(results, @allowances)
   overruled: List<Size> = if found.is_empty() {
     []
   } else {

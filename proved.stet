@@ -5,17 +5,100 @@
 must not panic
 
 import random { Rng }
-import ./evidence { is_cleared, is_convicted, is_unresolved, names_only }
-import ./pools { PoolResult, Report, ResultsError, Screening }
+import ./evidence {
+  accuses, is_cleared, is_convicted, is_false_failure, is_impossible, is_overruled, is_unresolved,
+  names_only, times_failed_falsely, times_passed,
+}
+import ./pools { Allowances, PoolResult, Report, ResultsError, Screening }
 import ./progress {
-  a_round_makes_progress, a_suspect_is_left_out, exact, halvings, makes_progress, tests_left,
+  a_round_makes_progress, a_suspect_is_left_out, makes_progress, most_tests, tests_left,
   times_tested, total_tests_left,
+}
+
+spec fn has_fault(pool: PoolResult<Text>, faults: [Text]) -> Bool {
+  any member in pool.members { faults.has(member) }
+}
+
+spec fn is_true(pool: PoolResult<Text>, faults: [Text]) -> Bool {
+  (pool.outcome is :failed) == has_fault(pool, faults)
 }
 
 // Whether a tester who never errs would give these results, if these were the faulty items.
 spec fn is_explained_by(results: [PoolResult<Text>], faults: [Text]) -> Bool {
-  every pool in results {
-    (pool.outcome is :failed) == any member in pool.members { faults.has(member) }
+  every pool in results { is_true(pool, faults) }
+}
+
+// Whether a tester who stays within the allowances could. That one never fails an empty pool.
+spec fn stays_within(results: [PoolResult<Text>], allowances: Allowances, faults: [Text]) -> Bool {
+  (every pool in results { pool.outcome is :passed or not pool.members.is_empty() })
+    and (every fault in faults {
+      results.count(pool => pool.outcome is :passed and pool.members.has(fault))
+        <= allowances.false_passes
+    })
+    and every item: Text {
+      wrong_failures(results, faults, item) <= allowances.false_failures
+    }
+}
+
+spec fn wrong_failures(results: [PoolResult<Text>], faults: [Text], item: Text) -> Int {
+  results.count(
+    pool => pool.outcome is :failed and not has_fault(pool, faults) and pool.members.has(item)
+  )
+}
+
+spec fn allows_no_errors(allowances: Allowances) -> Bool {
+  allowances.false_passes == 0 and allowances.false_failures == 0
+}
+
+// True results are within any allowances, and they alone are within allowances of 0.
+proof fn true_results_stay_within(
+  results: [PoolResult<Text>],
+  allowances: Allowances,
+  faults: [Text],
+) {
+  claim if is_explained_by(results, faults) { stays_within(results, allowances, faults) }
+  claim if allows_no_errors(allowances) and stays_within(results, allowances, faults) {
+    is_explained_by(results, faults)
+  }
+
+  if allows_no_errors(allowances) and stays_within(results, allowances, faults) {
+    prove every pool in results {
+      if pool.outcome is :failed { has_fault(pool, faults) }
+    } by {
+      prove wrong_failures(results, faults, pool.members[0]) == 0
+    }
+  }
+}
+
+// What the decoder's rules come to, if the tester stays within the allowances.
+proof fn the_rules_are_sound(results: [PoolResult<Text>], allowances: Allowances, faults: [Text]) {
+  require stays_within(results, allowances, faults)
+
+  claim every fault in faults { not is_cleared(results, allowances, fault) }
+  claim every item: Text {
+    if is_convicted(results, allowances, item) { faults.has(item) }
+  }
+
+  claim not is_impossible(results, allowances)
+
+  prove every fault in faults { not is_cleared(results, allowances, fault) }
+  prove every item: Text {
+    if not faults.has(item) { not is_convicted(results, allowances, item) }
+  } by {
+    prove every pool in results {
+      if accuses(results, allowances, pool, item) { not has_fault(pool, faults) }
+    }
+
+    prove results.count(pool => accuses(results, allowances, pool, item))
+      <= wrong_failures(results, faults, item)
+  }
+
+  prove every pool in results {
+    if is_false_failure(results, allowances, pool) { not has_fault(pool, faults) }
+  }
+
+  prove every item: Text {
+    times_failed_falsely(results, allowances, item) <= wrong_failures(results, faults, item)
   }
 }
 
@@ -29,21 +112,90 @@ pub fn true_results_give_true_verdicts(
 
   claim succeeds and result
 
+  proof true_results_stay_within(results, screening.allowances, faults)
+  proof the_rules_are_sound(results, screening.allowances, faults)
   report = screening.interpret(results)
   report.cleared.all(item => not faults.has(item)) and report.faulty.all(item => faults.has(item))
 }
 
-// Results are accepted only if they could all be true. The items that aren't cleared would do as
-// the faults.
-pub fn accepted_results_could_be_true(
+// The same holds of any results that are within the allowances, and no true one is overruled.
+pub fn allowed_errors_do_no_harm(
+  screening: Screening<Text>,
+  results: [PoolResult<Text>],
+  faults: [Text],
+) -> ProofOnly<Bool> {
+  proved require names_only(results, screening.items)
+  proved require stays_within(results, screening.allowances, faults)
+
+  claim succeeds and result
+
+  proof the_rules_are_sound(results, screening.allowances, faults)
+  report = screening.interpret(results)
+  proof_only(
+    (every item in report.cleared { not faults.has(item) })
+      and (every item in report.faulty { faults.has(item) })
+      and every at in report.overruled { at < results.size and not is_true(results[at], faults) }
+  )
+}
+
+// Results are accepted only if some set of faults could give them within the allowances. The items
+// that aren't cleared would do. If no errors are allowed, the results could then all be true.
+pub fn accepted_results_are_possible(
   screening: Screening<Text>,
   results: [PoolResult<Text>],
 ) -> ProofOnly<Bool> {
+  spec allowances = screening.allowances
+
   claim if succeeds { result }
 
   report = screening.interpret(results)
   faults = screening.items.filter(item => not report.cleared.has(item))
-  proof_only(is_explained_by(results, faults))
+  prove every pool in results {
+    every member in pool.members {
+      faults.has(member) != is_cleared(results, allowances, member)
+    }
+  }
+
+  prove every pool in results {
+    is_false_failure(results, allowances, pool)
+      == (pool.outcome is :failed and not has_fault(pool, faults))
+  }
+
+  prove every item: Text {
+    wrong_failures(results, faults, item) == times_failed_falsely(results, allowances, item)
+  }
+
+  prove stays_within(results, allowances, faults)
+  proof true_results_stay_within(results, allowances, faults)
+  proof_only(
+    stays_within(results, allowances, faults)
+      and if allows_no_errors(allowances) { is_explained_by(results, faults) }
+  )
+}
+
+// If no errors are allowed, any contradiction is a refusal.
+pub fn exact_reports_list_no_errors(
+  screening: Screening<Text>,
+  results: [PoolResult<Text>],
+) -> Bool {
+  claim if succeeds and allows_no_errors(screening.allowances) { result }
+
+  report = screening.interpret(results)
+  proof if allows_no_errors(screening.allowances) {
+    no_failure_is_false(results, screening.allowances)
+  }
+
+  report.contradictions.is_empty() and report.overruled.is_empty()
+}
+
+proof fn no_failure_is_false(results: [PoolResult<Text>], allowances: Allowances) {
+  require allows_no_errors(allowances), not is_impossible(results, allowances)
+
+  claim every pool in results { not is_false_failure(results, allowances, pool) } by {
+    if not pool.members.is_empty() {
+      prove times_failed_falsely(results, allowances, pool.members[0]) == 0
+    }
+  }
 }
 
 // Every item gets exactly one verdict.
@@ -59,23 +211,38 @@ pub fn no_item_is_lost(
     == Int(screening.items.has(item))
 }
 
-// An item stays unresolved only if the results could be true both with it faulty and with it good.
+// If no errors are allowed, an item stays unresolved only if the results could be true both with it
+// faulty and with it good.
 pub fn unresolved_items_are_in_doubt(
   screening: Screening<Text>,
   results: [PoolResult<Text>],
   item: Text,
 ) -> ProofOnly<Bool> {
+  spec allowances = screening.allowances
+
+  proved require allows_no_errors(screening.allowances)
+
   claim if succeeds { result }
 
   report = screening.interpret(results)
+  proof no_failure_is_false(results, allowances)
   with_it = screening.items.filter(other => not report.cleared.has(other))
   without_it = with_it.filter(other => other != item)
   prove every pool in results {
-    every member in pool.members { with_it.has(member) != is_cleared(results, exact, member) }
+    every member in pool.members {
+      with_it.has(member) != is_cleared(results, allowances, member)
+    }
   }
 
   prove is_explained_by(results, with_it)
-  prove if report.unresolved.has(item) { is_unresolved(results, exact, item) and with_it.has(item) }
+  prove if report.unresolved.has(item) {
+    is_unresolved(results, allowances, item) and with_it.has(item)
+  }
+
+  prove if report.unresolved.has(item) {
+    every pool in results { not accuses(results, allowances, pool, item) }
+  }
+
   prove if report.unresolved.has(item) { is_explained_by(results, without_it) }
   proof_only(
     if report.unresolved.has(item) {
@@ -86,16 +253,21 @@ pub fn unresolved_items_are_in_doubt(
   )
 }
 
-// No test is planned whose outcome is already known. Some set of faults that would give these
-// results would fail the pool, and another would pass it.
+// If no errors are allowed, no test is planned whose outcome is already known. Some set of faults
+// that would give these results would fail the pool, and another would pass it.
 pub fn no_test_is_wasted(
   screening: Screening<Text>,
   results: [PoolResult<Text>],
   pool: [Text],
 ) -> ProofOnly<Bool> {
+  spec allowances = screening.allowances
+
+  proved require allows_no_errors(screening.allowances)
+
   claim if succeeds { result }
 
   report = screening.interpret(results)
+  proof no_failure_is_false(results, allowances)
   failing = screening.items.filter(item => not report.cleared.has(item))
   passing = failing.filter(item => not pool.has(item))
   prove if report.next_round.has(pool) {
@@ -108,16 +280,18 @@ pub fn no_test_is_wasted(
     every earlier in results {
       if earlier.outcome is :failed {
         any member in earlier.members {
-          not is_cleared(results, exact, member) and not pool.has(member)
+          not is_cleared(results, allowances, member) and not pool.has(member)
         }
       }
     }
   } by {
-    a_suspect_is_left_out(results, pool)
+    a_suspect_is_left_out(results, allowances, pool)
   }
 
   prove every earlier in results {
-    every member in earlier.members { failing.has(member) != is_cleared(results, exact, member) }
+    every member in earlier.members {
+      failing.has(member) != is_cleared(results, allowances, member)
+    }
   }
 
   prove is_explained_by(results, failing)
@@ -137,12 +311,34 @@ pub fn a_search_finds_every_fault(
   screening: Screening<Text>,
   faults: [Text],
   edit rng: Rng,
-) -> Report<Text> {
+) -> Report<Text>? {
   claim terminates
-  claim succeeds and finds_exactly(result, screening.items, faults)
+  claim succeeds and result is some(report) and finds_exactly(report, screening.items, faults)
 
   results = run_tests(screening.first_round(edit rng), 0, faults, [])
   follow_rounds(screening, results, faults, []).report
+}
+
+// So does one whose tester errs in any round, so long as that stays within the allowances. It
+// overrules just the wrong results.
+pub fn a_search_survives_allowed_errors(
+  screening: Screening<Text>,
+  faults: [Text],
+  mistakes: [Int],
+  edit rng: Rng,
+) -> ProofOnly<Bool> {
+  claim terminates
+  claim succeeds and result
+
+  first = run_tests(screening.first_round(edit rng), 0, faults, mistakes)
+  search = follow_rounds(screening, first, faults, mistakes)
+  proof_only(
+    if stays_within(first + search.added, screening.allowances, faults) {
+      search.report is some(report)
+        and finds_exactly(report, screening.items, faults)
+        and overrules_exactly(report, first + search.added, faults)
+    }
+  )
 }
 
 spec fn finds_exactly(report: Report<Text>, items: [Text], faults: [Text]) -> Bool {
@@ -150,7 +346,16 @@ spec fn finds_exactly(report: Report<Text>, items: [Text], faults: [Text]) -> Bo
     and report.cleared == items.filter(item => not faults.has(item))
 }
 
-pub data Search { report: Report<Text>, added: List<PoolResult<Text>>, rounds: Int }
+spec fn overrules_exactly(
+  report: Report<Text>,
+  results: [PoolResult<Text>],
+  faults: [Text],
+) -> Bool {
+  every at, pool in results { report.overruled.has(at) != is_true(pool, faults) }
+}
+
+// There's no report if the search ended with a refusal.
+pub data Search { report: Report<Text>?, added: List<PoolResult<Text>>, rounds: Int }
 
 // Runs the rounds that `interpret` plans, starting from any results. The tester gets the outcome
 // wrong for the results whose positions are in `mistakes`, so this covers every possible tester.
@@ -161,38 +366,54 @@ pub fn follow_rounds(
   mistakes: [Int],
 ) -> Search fails ResultsError {
   spec items = screening.items
+  spec allowances = screening.allowances
   spec largest = screening.limits.max_pool_size
-  spec is_true = mistakes.is_empty() and is_explained_by(earlier, faults)
+  spec never_errs = mistakes.is_empty() and is_explained_by(earlier, faults)
 
   proved require names_only(earlier, screening.items)
 
   claim terminates
-  claim if fails { fails :contradictions(_) }
-  claim if succeeds { result.report.unresolved.is_empty() }
-  claim if is_true { succeeds and finds_exactly(result.report, items, faults) }
-  claim if succeeds {
-    every item in items { times_tested(result.added, item) <= halvings(largest) }
+  claim succeeds
+  claim if succeeds and result.report is some(report) { report.unresolved.is_empty() }
+  claim if succeeds and (never_errs or stays_within(earlier + result.added, allowances, faults)) {
+    result.report is some(report)
+      and finds_exactly(report, items, faults)
+      and overrules_exactly(report, earlier + result.added, faults)
   }
 
-  claim if succeeds and screening.limits.max_pools is none { result.rounds <= halvings(largest) }
+  claim if succeeds {
+    every item in items {
+      times_tested(result.added, item) <= most_tests(allowances, largest)
+    }
+  }
+
+  claim if succeeds and screening.limits.max_pools is none {
+    result.rounds <= most_tests(allowances, largest)
+  }
 
   var results = copy earlier, added = List<PoolResult<Text>>(), rounds = 0
   loop {
-    decreases total_tests_left(results, items, largest)
-    invariant if is_true { is_explained_by(results, faults) }
+    decreases total_tests_left(results, allowances, items, largest)
+    invariant results == earlier + added
+    invariant if never_errs { is_explained_by(results, faults) }
     invariant every item in items {
-      times_tested(added, item) + tests_left(results, item, largest) <= halvings(largest)
+      times_tested(added, item) + tests_left(results, allowances, item, largest)
+        <= most_tests(allowances, largest)
     }
 
     invariant if screening.limits.max_pools is none {
       every item in items {
-        if is_unresolved(results, exact, item) {
-          rounds + tests_left(results, item, largest) <= halvings(largest)
+        if is_unresolved(results, allowances, item) {
+          rounds + tests_left(results, allowances, item, largest) <= most_tests(allowances, largest)
         }
       }
     }
 
-    later = run_next_round(screening, results, faults, mistakes)
+    proof true_results_stay_within(results, allowances, faults)
+    later = run_next_round(screening, results, faults, mistakes) catch :contradictions(_) {
+      return Search { report: none, added, rounds }
+    }
+
     if later.is_empty() { break }
     results.extend(later)
     added.extend(later)
@@ -209,25 +430,36 @@ fn run_next_round(
   mistakes: [Int],
 ) -> List<PoolResult<Text>> fails ResultsError {
   spec items = screening.items
+  spec allowances = screening.allowances
   spec largest = screening.limits.max_pool_size
 
   proved require names_only(results, screening.items)
 
   claim if fails {
-    fails :contradictions(_) and not is_explained_by(results, faults)
+    fails :contradictions(_) and not stays_within(results, allowances, faults)
   }
 
-  claim if succeeds { names_only(result, items) }
+  claim if succeeds {
+    names_only(result, items) and not is_impossible(results, allowances)
+  }
+
   claim if succeeds and mistakes.is_empty() { is_explained_by(result, faults) }
   claim if succeeds {
-    result.is_empty() == every item in items { not is_unresolved(results, exact, item) }
+    result.is_empty() == every item in items { not is_unresolved(results, allowances, item) }
   }
 
-  claim if succeeds and not result.is_empty() { makes_progress(results, result, items, largest) }
+  claim if succeeds and not result.is_empty() {
+    makes_progress(results, result, allowances, items, largest)
+  }
+
   claim if succeeds and screening.limits.max_pools is none {
     every item in items {
-      if is_unresolved(results, exact, item) { times_tested(result, item) == 1 }
+      if is_unresolved(results, allowances, item) { times_tested(result, item) == 1 }
     }
+  }
+
+  proof if stays_within(results, allowances, faults) {
+    the_rules_are_sound(results, allowances, faults)
   }
 
   round = screening.interpret(results).next_round
@@ -236,7 +468,10 @@ fn run_next_round(
     times_tested(later, item) == round.count(pool => pool.has(item))
   }
 
-  proof if not later.is_empty() { a_round_makes_progress(results, later, items, largest) }
+  proof if not later.is_empty() {
+    a_round_makes_progress(results, later, allowances, items, largest)
+  }
+
   later
 }
 
@@ -245,20 +480,31 @@ fn last_report(
   results: [PoolResult<Text>],
   faults: [Text],
 ) -> Report<Text> fails ResultsError {
-  proved require names_only(results, screening.items)
-  proved require every item in screening.items { not is_unresolved(results, exact, item) }
+  spec allowances = screening.allowances
 
-  claim if fails { fails :contradictions(_) }
-  claim if succeeds { result.unresolved.is_empty() }
-  claim if is_explained_by(results, faults) {
-    succeeds and finds_exactly(result, screening.items, faults)
+  proved require names_only(results, screening.items),
+    not is_impossible(results, screening.allowances)
+  proved require every item in screening.items {
+    not is_unresolved(results, screening.allowances, item)
+  }
+
+  claim succeeds and result.unresolved.is_empty()
+  claim if stays_within(results, allowances, faults) {
+    succeeds
+      and finds_exactly(result, screening.items, faults)
+      and overrules_exactly(result, results, faults)
   }
 
   report = screening.interpret(results)
-  prove if is_explained_by(results, faults) {
-    every item in screening.items {
-      is_convicted(results, exact, item) == faults.has(item)
-        and is_cleared(results, exact, item) != faults.has(item)
+  proof if stays_within(results, allowances, faults) {
+    the_rules_are_sound(results, allowances, faults)
+    prove every item in screening.items {
+      is_convicted(results, allowances, item) == faults.has(item)
+        and is_cleared(results, allowances, item) != faults.has(item)
+    }
+
+    prove every pool in results {
+      is_overruled(results, allowances, pool) != is_true(pool, faults)
     }
   }
 

@@ -1,15 +1,20 @@
 import random
 import ./pools { Limits }
 
-fn screening_of(count: Size, limits: Limits) -> Screening<Text> {
-  Screening<Text>.new(List.filled_by(count, number => "{number}"), 1, limits)
+fn screening_of(
+  count: Size,
+  limits: Limits,
+  allowances: Allowances = Allowances {},
+) -> Screening<Text> {
+  Screening<Text>.new(List.filled_by(count, number => "{number}"), 1, limits, allowances)
 }
 
 test "the search that's proved finds the faults" {
   var rng = random.new(1)
   screening =
     screening_of(40, Limits { pools_per_item: 2, max_pool_size: 20, max_pools: each(none, 4) })
-  expect a_search_finds_every_fault(screening, ["31", "7"], edit rng).faulty == ["7", "31"]
+  expect a_search_finds_every_fault(screening, ["31", "7"], edit rng) is some(report)
+    and report.faulty == ["7", "31"]
 }
 
 test "the proved limit on rounds is reached" {
@@ -21,6 +26,18 @@ test "the proved limit on rounds is reached" {
 
 test "a mistake leads to a wrong verdict or a contradiction, but still to an end" {
   screening = screening_of(4, Limits { pools_per_item: 1, max_pool_size: 2 })
-  expect follow_rounds(screening, [], ["0"], [0]).report.cleared == screening.items
-  expect follow_rounds(screening, [], [], [0]) fails :contradictions(_)
+  expect follow_rounds(screening, [], ["0"], [0]).report is some(report)
+    and report.cleared == screening.items
+  expect follow_rounds(screening, [], [], [0]).report is none
+}
+
+test "the proved limit is reached with allowances too, and is higher by their sum" {
+  // Item 0 passes twice by mistake, and then fails in pools of 2, 1, 1, 1 and 1.
+  allowances = Allowances { false_passes: 2, false_failures: 3 }
+  screening = screening_of(4, Limits { pools_per_item: 1, max_pool_size: 2 }, allowances)
+  search = follow_rounds(screening, [], screening.items, [0, 4])
+  expect search.rounds == 7 and search.added.count(pool => pool.members.has("0")) == 7
+  expect search.report is some(report)
+    and report.faulty == screening.items
+    and report.overruled == [0, 4]
 }

@@ -1,6 +1,6 @@
 // Counts the results that each item is in.
 
-import ./evidence { PoolResult, is_latest_pass, times_passed }
+import ./evidence { PoolResult, clears, is_latest_pass, times_passed }
 
 // `latest` is the position of the last result that was counted.
 pub data Tally { count: Size, latest: Size } where 1 <= count <= latest + 1
@@ -30,7 +30,15 @@ internal fn add_result<Item: Key + Copy + Owned>(
     if members.has(item) { tally.latest == at } else { (old tallies).get(item) == tally }
   }
 
-  for member in members {
+  for done, member in members {
+    invariant every item: Item {
+      count_for(tallies, item) == count_for(old tallies, item) + Int(members[..done].has(item))
+    }
+
+    invariant every item, tally in tallies {
+      if members[..done].has(item) { tally.latest == at } else { (old tallies).get(item) == tally }
+    }
+
     edit tally = tallies.get_or_insert(member, Tally { count: 1, latest: at })
     if tally.latest < at { tally = Tally { count: tally.count + 1, latest: at } }
   }
@@ -49,6 +57,15 @@ pub fn passes_in<Item: Key + Copy + Owned>(results: [PoolResult<Item>]) -> Talli
 
   var passes = Tallies<Item>()
   for at, pool in results {
+    invariant every item: Item { count_for(passes, item) == times_passed(results[..at], item) }
+    invariant every item, tally in passes {
+      tally.latest < at and clears(results, tally.latest, item)
+    }
+
+    invariant every item, tally in passes {
+      every later in tally.latest + 1..at { not clears(results, later, item) }
+    }
+
     if pool.outcome is :passed { add_result(edit passes, pool.members, at) }
   }
 

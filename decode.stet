@@ -61,7 +61,6 @@ fn accusations_in<Item: Key + Copy + Owned>(
 
   var accusations = Tallies<Item>()
   for at, pool in results {
-    invariant every _, tally in accusations { tally.latest < at }
     invariant every item: Item {
       count_for(accusations, item)
         == results[..at].count(earlier => accuses(results, allowances, earlier, item))

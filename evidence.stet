@@ -162,11 +162,7 @@ pub proof fn only_contradictions_overrule<Item: Key + Copy + Owned>(
       and wrong.outcome is :passed
       and wrong.members.first_where(member => is_convicted(results, allowances, member))
         is some(fault) {
-    prove times_passed(results, fault) >= 1
     prove any pool in results { accuses(results, allowances, pool, fault) }
-    prove every pool in results {
-      if accuses(results, allowances, pool, fault) { is_contradicted(results, pool) }
-    }
   }
 }
 

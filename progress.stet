@@ -112,12 +112,6 @@ pub proof fn a_round_makes_progress(
   claim makes_progress(results, later, allowances, items, max_pool_size)
 
   prove every item in items {
-    if is_unresolved(results + later, allowances, item) { is_unresolved(results, allowances, item) }
-  } by {
-    nothing_is_undone(results, later, allowances, item, max_pool_size)
-  }
-
-  prove every item in items {
     times_tested(later, item) + tests_left(results + later, allowances, item, max_pool_size)
       <= tests_left(results, allowances, item, max_pool_size)
   } by {
@@ -177,16 +171,6 @@ proof fn evidence_adds_up(
   prove every other: Text {
     if is_cleared(results, allowances, other) { is_cleared(results + later, allowances, other) }
   }
-
-  if not is_cleared(results + later, allowances, item) {
-    prove every pool in results {
-      if accuses(results, allowances, pool, item) {
-        accuses(results + later, allowances, pool, item)
-      }
-    }
-
-    count_join(results, later, pool => accuses(results + later, allowances, pool, item))
-  }
 }
 
 // `tested` is a planned pool that holds the item, with either outcome.
@@ -211,6 +195,7 @@ proof fn a_test_uses_one_up(
     if has_failed_with(pool, item) { tested.members.size <= largest_after(pool) }
   }
 
+  // The planner halves each failure's suspects, which are at most its members.
   prove tested.members.size <= before
   evidence_adds_up(results, later, allowances, item)
   halvings_grow(after, before)

@@ -82,19 +82,13 @@ proof fn the_rules_are_sound(results: [PoolResult<Text>], allowances: Allowances
   claim not is_impossible(results, allowances)
 
   prove every fault in faults { not is_cleared(results, allowances, fault) }
+
+  // So a failure that accuses a good item, or whose members are all cleared, is really wrong.
   prove every item: Text {
-    if not faults.has(item) { not is_convicted(results, allowances, item) }
-  } by {
-    prove every pool in results {
-      if accuses(results, allowances, pool, item) { not has_fault(pool, faults) }
+    if not faults.has(item) {
+      results.count(pool => accuses(results, allowances, pool, item))
+        <= wrong_failures(results, faults, item)
     }
-
-    prove results.count(pool => accuses(results, allowances, pool, item))
-      <= wrong_failures(results, faults, item)
-  }
-
-  prove every pool in results {
-    if is_false_failure(results, allowances, pool) { not has_fault(pool, faults) }
   }
 
   prove every item: Text {
@@ -112,7 +106,6 @@ pub fn true_results_give_true_verdicts(
 
   claim succeeds and result
 
-  proof true_results_stay_within(results, screening.allowances, faults)
   proof the_rules_are_sound(results, screening.allowances, faults)
   report = screening.interpret(results)
   report.cleared.all(item => not faults.has(item)) and report.faulty.all(item => faults.has(item))
@@ -154,11 +147,6 @@ pub fn accepted_results_are_possible(
     every member in pool.members {
       faults.has(member) != is_cleared(results, allowances, member)
     }
-  }
-
-  prove every pool in results {
-    is_false_failure(results, allowances, pool)
-      == (pool.outcome is :failed and not has_fault(pool, faults))
   }
 
   prove every item: Text {

@@ -3,7 +3,8 @@
 A Stet package that finds a few faulty items among many by testing them in groups, where a group
 fails if any member is bad. It draws random overlapping pools, works out from your results which
 items are cleared, certainly faulty or unresolved, and plans the next round. Five faults among a
-thousand items take about 62 tests in about three rounds, with the limits below.
+thousand items take about 62 tests in about three rounds, with the limits below. It can also allow
+for tests that are sometimes wrong.
 
 ## Using it
 Add it to your program with `stet add PATH/TO/THIS/FOLDER lab/pools`.
@@ -41,9 +42,9 @@ contradiction.
 
 | Call | What it does |
 |-|-|
-| `Screening.new(items, expected_faults, limits)` | Checks the setup. It fails with `:duplicate_item`, with `:too_few_pools`, which says how many are needed, or with `:too_large` if the pools would have over 2^56 members. |
+| `Screening.new(items, expected_faults, limits, allowances)` | Checks the setup. The allowances are optional. It fails with `:duplicate_item`, with `:too_few_pools`, which says how many are needed, or with `:too_large` if the pools would have over 2^56 members. |
 | `first_round(edit rng)` | Draws the first pools. The same random numbers give the same pools. |
-| `interpret(results)` | Takes all your results so far, and returns `cleared`, `faulty`, `unresolved` and `next_round`. It fails with `:contradictions`, or with `:unknown_item` if a result names something that isn't one of the items. |
+| `interpret(results)` | Takes all your results so far, and returns `cleared`, `faulty`, `unresolved`, `next_round`, `contradictions` and `overruled`. It fails with `:contradictions` if the results are beyond the allowances, or with `:unknown_item` if a result names something that isn't one of the items. |
 
 | Limit | What it means |
 |-|-|
@@ -51,8 +52,9 @@ contradiction.
 | `max_pool_size` | The most items in one pool. |
 | `max_pools` | The most pools in one round, such as the wells of a plate. It's optional. |
 
-Each limit is a `Positive` and `expected_faults` is a `Size`. Check a number from outside with
-`Positive.of(n)` or `Size.of(n)`, since one that's out of range would panic in your code.
+Each limit is a `Positive`, each allowance an `Allowance`, and `expected_faults` a `Size`. Check a
+number from outside with `Positive.of(n)`, `Allowance.of(n)` or `Size.of(n)`, since one that's out of
+range would panic in your code.
 
 - **The expected count only sizes the pools.** A wrong guess costs tests, and never changes a verdict.
 - **Pooling only pays while faults are rare.** If you expect one item in 2 × `pools_per_item` to be
@@ -62,10 +64,78 @@ Each limit is a `Positive` and `expected_faults` is a `Size`. Check a number fro
   them. With `expected_faults: 0` and room for every item in a pool, they're all the same pool.
 - **You keep the results.** Leave out a pool that was spilled, or add tests of your own.
 - **A contradiction** gives the positions in your list of a failed pool, and of passed pools that
-  cover all its members. Test those again, replace or remove the wrong result, and call `interpret`
-  again. There are no verdicts until then.
-- **Tests are taken at their word.** A wrong result that contradicts no other can't be noticed, and
-  can give a wrong verdict. So can a fault that only shows when two items are together.
+  cover all its members. With no allowances, any contradiction is a refusal.
+- **A refusal** lists every contradiction. Test those pools again, replace or remove the wrong
+  results, and call `interpret` again. There are no verdicts until then.
+- **With no allowances, tests are taken at their word.** A wrong result that contradicts no other
+  can't be noticed, and can give a wrong verdict. So can a fault that only shows when two items are
+  together.
+
+## Tests that are sometimes wrong
+Say how often your tests may err, and the later rounds plan the retests. Each allowance is a whole
+number from 0 up, and is 0 if you leave it out. Both count for each item, and not for the whole search.
+
+| Allowance | What it means |
+|-|-|
+| `false_passes` | The most passed pools that any one faulty item may be in. |
+| `false_failures` | The most failed pools with no faulty member that any one item may be in. |
+
+```stet
+import lab/pools { Allowances, Limits, PoolResult, Screening }
+import random
+
+// This tester gets result 12 wrong.
+fn fails_test(pool: [Int], position: Int) -> Bool {
+  pool.any(part => part % 200 == 7) != (position == 12)
+}
+
+fn main() {
+  parts = List.filled_by(1000, number => number)
+  limits = Limits { pools_per_item: 4, max_pool_size: 100 }
+  allowances = Allowances { false_passes: 1, false_failures: 1 }
+  screening = Screening<Int>.new(parts, expected_faults: 5, limits: limits, allowances: allowances)
+
+  var rng = random.new(1), results = List<PoolResult<Int>>()
+  var round = screening.first_round(edit rng)
+  while not round.is_empty() {
+    for pool in round {
+      outcome: pools.Outcome = if fails_test(pool, results.size) { :failed } else { :passed }
+      results.push(PoolResult { members: pool, outcome })
+    }
+
+    round = screening.interpret(results).next_round
+  }
+
+  report = screening.interpret(results)
+  Console.print("{report.faulty} {report.overruled}")  // [7, 207, 407, 607, 807] [12]
+}
+```
+
+- **Verdicts take more evidence.** An item is cleared once it's in more passed pools than
+  `false_passes`. It's faulty once it's the sole uncleared member of more failed pools than
+  `false_failures`. Each result counts as a test of its own, so don't list one twice.
+- **`contradictions`** lists the failed pools whose members have each been in a pool that passed.
+  They needn't stop the search.
+- **`overruled`** has the positions of the results that the verdicts show to be wrong, in rising
+  order: each passed pool with a faulty member, and each failed pool whose members are all cleared.
+  Use them to check on your equipment.
+- **Results are refused** only if some item is in more failed pools whose members are all cleared
+  than `false_failures`, or an empty pool failed.
+- **Errors beyond the allowances can still go unnoticed.** If you allow one false pass and a faulty
+  item passes twice, it's cleared, and there may be no contradiction to warn you. Retests don't help
+  with a fault that your test misses every time.
+
+The allowances don't change the first round, so their cost is all in the later ones. False passes
+cost the most, since every good item has to pass once more for each. These are averages for the
+search above, with every result right:
+
+| `false_passes` | `false_failures` | Tests | Rounds |
+|-|-|-|-|
+| 0 | 0 | 62 | 3.1 |
+| 0 | 1 | 63 | 3.1 |
+| 1 | 0 | 93 | 5.5 |
+| 1 | 1 | 95 | 5.5 |
+| 2 | 2 | 133 | 7.6 |
 
 ## What's proved
 - A setup is refused only if it repeats an item, is too large, or can't fit in `max_pools`.
@@ -76,25 +146,35 @@ Each limit is a `Positive` and `expected_faults` is a `Size`. Check a number fro
   exceeded.
 - The first round has 2 × `expected_faults` × `pools_per_item` pools, or the nearest number that the
   limits allow with none empty.
-- An item is cleared exactly when it was in a pool that passed, and faulty exactly when it's the sole
-  uncleared member of a failed pool. The rest are unresolved, and no item gets two verdicts.
-- An item stays unresolved only if the results could be true both with it faulty and with it good.
-- If your results are true, they're accepted, no faulty item is cleared and no good one is blamed.
+- An item is cleared exactly when it's in more passed pools than `false_passes`, and faulty exactly
+  when it's the sole uncleared member of more failed pools than `false_failures`. The rest are
+  unresolved, and no item gets two verdicts.
+- If your results are within the allowances, as true ones always are, they're accepted, no faulty
+  item is cleared, no good one is blamed and no true result is overruled. An empty pool that failed
+  is never within them.
 - If the results name something that isn't an item, you're given the position of the first such
   member, even if they also contradict each other.
-- Results that no set of faults could give are refused. Every failed pool whose members are all
-  cleared is reported once, with the latest pass for each member and no others.
+- Results that no set of faults could give within the allowances are refused.
+- A refusal and a report both list every contradiction once, with the latest pass for each member
+  and no others.
+- `overruled` has just the passed pools with a faulty member and the failed pools whose members are
+  all cleared, in rising order.
 - The next round has only unresolved items, each in one pool, and leaves none out unless it has
   reached `max_pools`. It's empty only when nothing is unresolved. Each of its pools is a single
   item, or at most half the size of any failed pool that a member was in. That size counts a
   repeated member once, and leaves out the cleared ones unless a known fault explains the failure.
-- No pool in the next round has an outcome that the results so far already decide.
-- Following the rounds comes to an end, with any limits and from any results about your items. If
-  all your results are right, it ends with exactly the faulty items found and the rest cleared. If
-  some are wrong, it ends with nothing unresolved or with a contradiction.
-- After the first round, an item is tested at most 1 + log₂ `max_pool_size` times. Without
-  `max_pools`, there are at most that many more rounds.
+- Following the rounds comes to an end, with any limits and from any results about your items.
+  Whatever your tests say, it ends with nothing unresolved or with a refusal. If they stay within
+  the allowances, it ends with exactly the faulty items found, the rest cleared, and exactly the wrong
+  results overruled.
+- After the first round, an item is tested at most 1 + log₂ `max_pool_size` + `false_passes` +
+  `false_failures` times. Without `max_pools`, there are at most that many more rounds.
 - No call panics, short of running out of memory.
+
+These are proved only when both allowances are 0:
+- An item stays unresolved only if the results could be true both with it faulty and with it good.
+- No pool in the next round has an outcome that the results so far already decide.
+- A report's `contradictions` and `overruled` are empty.
 
 ### Where the proofs stop
 - The claims about one call, in pools.stet, are checked for items that are Texts or Ints. Those about
@@ -110,13 +190,16 @@ Each limit is a `Positive` and `expected_faults` is a `Size`. Check a number fro
 
 ## What's only tested
 - How many tests and rounds a search typically takes. The proved limit is the worst case.
-- That the first round is well mixed, and that the same random numbers give the same pools.
+- That the first round is well mixed, and that the same random numbers give the same pools, with any
+  allowances.
 - That later pools are as large as they may be, that the items that need the smallest pools come
   first, and that the last in that order wait. These are compared with a slow model.
 - That a search still finds every fault if you leave pools out or add tests of your own, and that it
-  goes on once you've mended a contradiction.
-- That repeating or reordering results, or their members, doesn't change the next round.
+  goes on once you've mended a refusal. These are tried with no allowances.
+- That reordering results, or repeating or reordering their members, doesn't change the next round.
+  With no allowances, nor does repeating a result.
 - The errors' wording, and that contradictions and their passes are listed in the results' order.
-- That a program that imports the package can be released. This is tried with the example above, and
-  with nine types of item.
-- A search of a million items with 5,000 faults, which takes a few seconds.
+- That a program that imports the package can be released. This is tried with the examples above,
+  and with nine types of item.
+- A search of a million items with 5,000 faults, which takes a few seconds, with both allowances 0
+  or both 1.

@@ -1,5 +1,5 @@
 #!/bin/sh
-# Follows README.md as a new user would: adds the package to a program, releases the example there,
+# Follows README.md as a new user would: adds the package to a program, releases each example there,
 # and runs it.
 set -eu
 
@@ -10,6 +10,14 @@ trap 'rm -rf "$work"' EXIT
 stet new "$work/app" tool empty
 cd "$work/app"
 stet add "$package" lab/pools
-sed -n '/^```stet$/,/^```$/p' "$package/README.md" | sed '/^```/d' > src/main.stet
-stet release
-test "$(out/main)" = "[7, 207, 407, 607, 807]"
+
+# Takes the example's number, and what it should print.
+check_example() {
+  awk -v wanted="$1" '/^```/ { shown = ($0 == "```stet" && ++seen == wanted); next } shown' \
+    "$package/README.md" > src/main.stet
+  stet release
+  test "$(out/main)" = "$2"
+}
+
+check_example 1 "[7, 207, 407, 607, 807]"
+check_example 2 "[7, 207, 407, 607, 807] [12]"

@@ -29,14 +29,24 @@ internal fn verdicts<Item: Key + Copy + Owned>(
   )
 
   accusations = accusations_in(results, passes, allowances)
-  Verdicts {
-    cleared: items.filter(item => has_passed_enough(passes, allowances, item)),
-    faulty: items.filter(item => count_for(accusations, item) > allowances.false_failures),
-    unresolved: items.filter(item => {
-      not has_passed_enough(passes, allowances, item)
-        and count_for(accusations, item) <= allowances.false_failures
-    }),
+
+  // Only an uncleared item is ever accused, so the order of the tests below doesn't matter.
+  prove every item: Item {
+    if is_cleared(results, allowances, item) { times_accused(results, allowances, item) == 0 }
   }
+
+  var cleared = List<Item>(), faulty = List<Item>(), unresolved = List<Item>()
+  for item in items {
+    if has_passed_enough(passes, allowances, item) {
+      cleared.push(item)
+    } else if count_for(accusations, item) > allowances.false_failures {
+      faulty.push(item)
+    } else {
+      unresolved.push(item)
+    }
+  }
+
+  Verdicts { cleared, faulty, unresolved }
 }
 
 fn has_passed_enough<Item: Key + Copy + Owned>(

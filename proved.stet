@@ -81,9 +81,10 @@ proof fn the_rules_are_sound(results: [PoolResult<Text>], allowances: Allowances
 
   claim not is_impossible(results, allowances)
 
+  // A real fault has too few passes to be cleared.
   prove every fault in faults { not is_cleared(results, allowances, fault) }
 
-  // So a failure that accuses a good item, or whose members are all cleared, is really wrong.
+  // So a failure that accuses a good item is really wrong.
   prove every item: Text {
     if not faults.has(item) {
       results.count(pool => accuses(results, allowances, pool, item))
@@ -91,6 +92,7 @@ proof fn the_rules_are_sound(results: [PoolResult<Text>], allowances: Allowances
     }
   }
 
+  // And so is one whose members are all cleared.
   prove every item: Text {
     times_failed_falsely(results, allowances, item) <= wrong_failures(results, faults, item)
   }

@@ -138,6 +138,20 @@ pub spec fn is_impossible<Item: Key + Copy + Owned>(
   }
 }
 
+// If no failure may be false, then one that is makes the results impossible.
+pub proof fn no_failure_is_false<Item: Key + Copy + Owned>(
+  results: [PoolResult<Item>],
+  allowances: Allowances,
+) {
+  require allowances.false_failures == 0, not is_impossible(results, allowances)
+
+  claim every pool in results { not is_false_failure(results, allowances, pool) } by {
+    if not pool.members.is_empty() {
+      prove times_failed_falsely(results, allowances, pool.members[0]) == 0
+    }
+  }
+}
+
 // Whether the verdicts show that this result is wrong.
 pub spec fn is_overruled<Item: Key + Copy + Owned>(
   results: [PoolResult<Item>],

@@ -233,8 +233,16 @@ pub fn Screening.interpret(self, results: [PoolResult<Item>]) -> Report<Item> fa
   refuse_unknown_items(@items, results)
   passes = tally.passes_in(results)
   found = contradictions.find(results, passes)
-  if not found.is_empty() and decode.exceeds_allowances(results, passes, @allowances) {
-    fail :contradictions(found)
+  if not found.is_empty() {
+    // With no allowances, one contradiction is too many, so they needn't be counted.
+    is_exact = @allowances == Allowances {}
+    proof if is_exact and not is_impossible(results, @allowances) {
+      evidence.no_failure_is_false(results, @allowances)
+    }
+
+    if is_exact or decode.exceeds_allowances(results, passes, @allowances) {
+      fail :contradictions(found)
+    }
   }
 
   verdicts = decode.verdicts(@items, results, passes, @allowances)

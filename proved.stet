@@ -7,7 +7,7 @@ must not panic
 import random { Rng }
 import ./evidence {
   accuses, is_cleared, is_convicted, is_false_failure, is_impossible, is_overruled, is_unresolved,
-  names_only, times_failed_falsely, times_passed,
+  names_only, no_failure_is_false, times_failed_falsely, times_passed,
 }
 import ./pools { Allowances, PoolResult, Report, ResultsError, Screening }
 import ./progress {
@@ -176,16 +176,6 @@ pub fn exact_reports_list_no_errors(
   }
 
   report.contradictions.is_empty() and report.overruled.is_empty()
-}
-
-proof fn no_failure_is_false(results: [PoolResult<Text>], allowances: Allowances) {
-  require allows_no_errors(allowances), not is_impossible(results, allowances)
-
-  claim every pool in results { not is_false_failure(results, allowances, pool) } by {
-    if not pool.members.is_empty() {
-      prove times_failed_falsely(results, allowances, pool.members[0]) == 0
-    }
-  }
 }
 
 // Every item gets exactly one verdict.

@@ -171,9 +171,6 @@ pub fn exact_reports_list_no_errors(
   claim if succeeds and allows_no_errors(screening.allowances) { result }
 
   report = screening.interpret(results)
-  proof if allows_no_errors(screening.allowances) {
-    no_failure_is_false(results, screening.allowances)
-  }
 
   report.contradictions.is_empty() and report.overruled.is_empty()
 }

@@ -2,11 +2,14 @@
 
 pub type Positive = Int where it >= 1
 
+// The number of empty pools that end each round, as a check for contamination.
+pub type Blanks = Int where 0 <= it <= 100
+
 pub data Limits {
   // Each item enters exactly this many pools in the first round.
   pools_per_item: Positive,
 
-  // These two hold in every round.
+  // These two hold in every round. Blanks are tested too, so they count toward max_pools.
   max_pool_size: Positive,
   max_pools: Positive? = none,
 }
@@ -19,6 +22,11 @@ pub spec fn Limits.allow_round_of(self, pool_count: Int) -> Bool {
 pub spec fn Limits.have_room(self, item_count: Int, pool_count: Int) -> Bool {
   item_count * @pools_per_item <= pool_count * @max_pool_size
     and (item_count == 0 or pool_count >= @pools_per_item)
+}
+
+// Whether max_pools has room for a first round with its blanks. With no items there's no round.
+pub spec fn Limits.fit_first_round(self, item_count: Int, blanks: Int) -> Bool {
+  if item_count > 0 and @max_pools is some(most) { @have_room(item_count, most - blanks) }
 }
 
 // Whether the pools' members can be counted at all. It doesn't say that there's memory for them.
@@ -39,14 +47,20 @@ pub fn Limits.fewest_pools(self, item_count: Size) -> Size {
 }
 
 // Aims for half a fault in each pool, so that about 60% of them pass. Larger pools mostly fail and
-// clear little, and smaller ones cost more tests than they save in later rounds.
-pub fn Limits.first_pool_count(self, item_count: Size, expected_faults: Size) -> Size {
+// clear little, and smaller ones cost more tests than they save in later rounds. The count
+// doesn't include the blanks, but leaves room for them.
+pub fn Limits.first_pool_count(
+  self,
+  item_count: Size,
+  expected_faults: Size,
+  blanks: Blanks = 0,
+) -> Size {
   require @can_count(item_count)
 
   claim @have_room(item_count, result) and result <= item_count * @pools_per_item
-  claim @allow_round_of(result) == @allow_round_of(@fewest_pools(item_count))
+  claim @allow_round_of(result + blanks) == @allow_round_of(@fewest_pools(item_count) + blanks)
 
   ideal = min(2 * expected_faults, item_count) * @pools_per_item
-  allowed = if @max_pools is some(most) { min(ideal, most) } else { ideal }
+  allowed = if @max_pools is some(most) { min(ideal, most - blanks) } else { ideal }
   max(allowed, @fewest_pools(item_count))
 }

@@ -11,6 +11,12 @@ test "the limits override that size" {
   expect Limits { ..roomy, max_pools: 25 }.first_pool_count(1000, 5) == 25
 }
 
+test "blanks take their places out of max_pools, and only matter if that's short" {
+  expect Limits { ..roomy, max_pools: 25 }.first_pool_count(1000, 5, blanks: 3) == 22
+  expect Limits { ..roomy, max_pools: 42 }.first_pool_count(1000, 5, blanks: 3) == 39
+  expect Limits { ..roomy, max_pools: each(43, none) }.first_pool_count(1000, 5, blanks: 3) == 40
+}
+
 test "an item has enough distinct pools to enter, even if no faults are expected" {
   expect roomy.first_pool_count(1000, 0) == 4
 }

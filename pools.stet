@@ -16,6 +16,7 @@ import ./tally
 
 pub type Limits = limits.Limits
 pub type Positive = limits.Positive
+pub type Blanks = limits.Blanks
 pub type Allowance = evidence.Allowance
 pub type Allowances = evidence.Allowances
 pub type Contradiction = contradictions.Contradiction
@@ -42,6 +43,7 @@ pub data Report<Item: Key + Copy + Owned> {
 
 pub type SetupError =
   | duplicate_item(first: Size, second: Size)
+  // The pools that are needed include the blanks.
   | too_few_pools(needed: Size, allowed: Positive)
   | too_large
 
@@ -81,9 +83,10 @@ pub type Screening<Item: Key + Copy + Owned> {
   pub readonly expected_faults: Size,
   pub readonly limits: Limits,
   pub readonly allowances: Allowances,
+  pub readonly blanks: Blanks,
 } where limits.can_count(items.size)
   claim @items.all_distinct(item => item)
-  claim @limits.allow_round_of(@limits.fewest_pools(@items.size))
+  claim @limits.fit_first_round(@items.size, @blanks)
 
 // expected_faults only sets the sizes of the pools. A wrong guess costs tests, and never makes a
 // verdict wrong.
@@ -92,40 +95,45 @@ pub fn Screening.new(
   expected_faults: Size,
   limits: Limits,
   allowances: Allowances = Allowances {},
+  blanks: Blanks = 0,
 ) -> Screening<Item> fails SetupError {
+  // A list could hold all the first round's members, and its pools along with the blanks.
+  spec is_countable =
+    limits.can_count(items.size) and limits.have_room(items.size, (1 << 56) - blanks)
+
   claim succeeds
     == (items.all_distinct(item => item)
-      and limits.can_count(items.size)
-      and if limits.max_pools is some(most) { limits.have_room(items.size, most) } else { true })
+      and is_countable
+      and limits.fit_first_round(items.size, blanks))
   claim if succeeds {
     result.items == items
       and result.expected_faults == expected_faults
       and result.limits == limits
       and result.allowances == allowances
+      and result.blanks == blanks
   }
 
   claim if not items.all_distinct(item => item) {
     fails :duplicate_item(first, second) and is_first_repeat(items, first, second)
   }
 
-  claim if items.all_distinct(item => item) and not limits.can_count(items.size) {
-    fails :too_large
-  }
+  claim if items.all_distinct(item => item) and not is_countable { fails :too_large }
 
   // The number that's needed would be accepted as max_pools, and one fewer wouldn't.
-  claim if fails and items.all_distinct(item => item) and limits.can_count(items.size) {
+  claim if fails and items.all_distinct(item => item) and is_countable {
     fails :too_few_pools(needed, allowed)
       and limits.max_pools == allowed
-      and limits.have_room(items.size, needed)
-      and not limits.have_room(items.size, needed - 1)
+      and limits.have_room(items.size, needed - blanks)
+      and not limits.have_room(items.size, needed - blanks - 1)
   }
 
   refuse_duplicates(items)
   if not limits.can_count(items.size) { fail :too_large }
-  needed = limits.fewest_pools(items.size)
+  fewest = if items.is_empty() { 0 } else { limits.fewest_pools(items.size) + blanks }
+  needed = Size.of(fewest) else fail :too_large
   if limits.max_pools is some(allowed) and needed > allowed { fail :too_few_pools(needed, allowed) }
 
-  Screening { items, expected_faults, limits, allowances }
+  Screening { items, expected_faults, limits, allowances, blanks }
 }
 
 spec fn is_first_repeat<Item: Exact>(items: [Item], first: Int, second: Int) -> Bool {
@@ -150,8 +158,17 @@ fn refuse_duplicates<Item: Key + Copy + Owned>(items: [Item]) fails SetupError {
   }
 }
 
-// Draws the pools to test first. The same random numbers give the same pools.
+// Whether the round's last pools are that many blanks, and no other is empty. Blanks alone don't
+// make a round, so one with nothing else to test has no pools.
+spec fn ends_with_blanks<Item: Exact>(round: [List<Item>], blanks: Int) -> Bool {
+  (round.is_empty() or round.size > blanks)
+    and every at, pool in round { pool.is_empty() == (at >= round.size - blanks) }
+}
+
+// Draws the pools to test first, and adds the blanks. The same random numbers give the same pools.
 pub fn Screening.first_round(self, edit rng: Rng) -> List<List<Item>> {
+  claim ends_with_blanks(result, @blanks)
+  claim result.is_empty() == @items.is_empty()
   claim every item in @items {
     result.count(pool => pool.has(item)) == @limits.pools_per_item
   }
@@ -160,9 +177,9 @@ pub fn Screening.first_round(self, edit rng: Rng) -> List<List<Item>> {
     every item in pool { @items.has(item) and pool.count_of(item) == 1 }
   }
 
-  claim every pool in result { 1 <= pool.size <= @limits.max_pool_size }
+  claim every pool in result { pool.size <= @limits.max_pool_size }
   claim every pool in result {
-    every other in result { pool.size <= other.size + 1 }
+    every other in result { other.is_empty() or pool.size <= other.size + 1 }
   }
 
   claim @limits.allow_round_of(result.size)
@@ -170,15 +187,21 @@ pub fn Screening.first_round(self, edit rng: Rng) -> List<List<Item>> {
   // There's half a fault for each pool, unless the limits or the number of items rule that out.
   spec aim = 2 * @expected_faults * @limits.pools_per_item
 
-  claim if result.size > aim { not @limits.have_room(@items.size, result.size - 1) }
-  claim if result.size < aim {
-    @limits.max_pools == result.size or result.size == @items.size * @limits.pools_per_item
+  claim if result.size - @blanks > aim {
+    not @limits.have_room(@items.size, result.size - @blanks - 1)
+  }
+
+  claim if not result.is_empty() and result.size - @blanks < aim {
+    @limits.max_pools == result.size
+      or result.size - @blanks == @items.size * @limits.pools_per_item
   }
 
   if @items.is_empty() { return [] }
-  pool_count = @limits.first_pool_count(@items.size, @expected_faults)
+  pool_count = @limits.first_pool_count(@items.size, @expected_faults, @blanks)
   proof distinct_items_occur_once(@items)
-  design.draw(@items, @limits.pools_per_item, pool_count, edit rng)
+  var round = design.draw(@items, @limits.pools_per_item, pool_count, edit rng)
+  round.grow_by(@blanks, [])
+  round
 }
 
 proof fn distinct_items_occur_once<Item: Exact>(items: [Item]) {

@@ -1,0 +1,78 @@
+// Blanks are the empty pools that end each round.
+
+import pools { Allowances, Blanks, Limits, PoolResult, Screening, SetupError }
+import random
+import ./helpers { numbers }
+
+const one_pool_each = Limits { pools_per_item: 1, max_pool_size: 10 }
+
+// Each letter is an item.
+fn screening_of(
+  items: Str,
+  blanks: Blanks,
+  allowances: Allowances = Allowances {},
+) -> Screening<Char> {
+  Screening<Char>.new(items.char_list(), 1, one_pool_each, allowances, blanks)
+}
+
+fn first_round_of<Item: Key + Copy + Owned>(screening: Screening<Item>) -> List<List<Item>> {
+  var rng = random.new(1)
+  screening.first_round(edit rng)
+}
+
+test "the first round ends with the blanks, and is otherwise the same" {
+  without = first_round_of(screening_of("ABCD", blanks: 0))
+  expect without.map(pool => pool.size) == [2, 2]
+  blanks = each(1, 2, 100)
+  expect first_round_of(screening_of("ABCD", blanks)) == without + List.filled(blanks, List<Char>())
+}
+
+test "the blanks are a whole number from 0 to 100, and 0 if they're left out" {
+  expect Screening<Int>.new([1], 1, one_pool_each).blanks == 0
+  expect Blanks.of(each(0, 100)) is not none
+  expect Blanks.of(each(-1, 101)) is none
+}
+
+test "with no items there's no first round, so the blanks need no room" {
+  limits = Limits { ..one_pool_each, max_pools: each(none, 1, 2, 3) }
+  expect first_round_of(Screening<Int>.new([], 1, limits, blanks: 2)).is_empty()
+}
+
+test "a full plate gives up pools of items to make room for the blanks" {
+  limits = Limits { pools_per_item: 4, max_pool_size: 250, max_pools: 24 }
+  round = first_round_of(Screening<Int>.new(numbers(1000), 5, limits, blanks: 4))
+  expect round.map(pool => pool.size) == List.filled(20, 200) + [0, 0, 0, 0]
+  expect numbers(1000).all(item => round.count(pool => pool.has(item)) == 4)
+}
+
+test "a setup with no room for the blanks is refused, and told the least that's accepted" {
+  blanks = each(1, 2, 100)
+
+  // The items need three pools, either to fit or to be in three each.
+  (items, limits) = each(
+    (numbers(25), one_pool_each),
+    (numbers(2), Limits { pools_per_item: 3, max_pool_size: 10 }),
+  )
+
+  needed = 3 + blanks
+  for allowed in 1..needed {
+    tight = Limits { ..limits, max_pools: allowed }
+    expect Screening<Int>.new(items, 1, tight, blanks: blanks) fails SetupError.too_few_pools(
+      needed, allowed,
+    )
+  }
+
+  enough = Limits { ..limits, max_pools: needed }
+  expect first_round_of(Screening<Int>.new(items, 1, enough, blanks: blanks)).size == needed
+}
+
+test "a round that the blanks make too large to count is refused" {
+  limits = Limits {
+    pools_per_item: (1 << 56) - 99,
+    max_pool_size: 1,
+    max_pools: each(none, 1 << 56),
+  }
+
+  expect Screening<Int>.new([1], 1, limits, blanks: 99) succeeds
+  expect Screening<Int>.new([1], 1, limits, blanks: 100) fails :too_large
+}

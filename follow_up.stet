@@ -4,7 +4,7 @@
 import ./decode { Verdicts }
 import ./design { times_dealt }
 import ./evidence { Allowances, PoolResult, distinct, is_cleared, is_convicted, suspects_in }
-import ./limits { Limits, Positive }
+import ./limits { Blanks, Limits, Positive }
 
 // Maps each unresolved item to the size of the largest pool that it may join.
 type Caps<Item: Key + Copy + Owned> = Map<Item, Positive>
@@ -57,6 +57,7 @@ spec fn are_verdicts_on<Item: Key + Copy + Owned>(
   }
 }
 
+// Returns the pools of items, and leaves room after them for the blanks.
 // If this were `pub`, each importer's release would have to prove the `require` for its own items.
 internal fn plan<Item: Key + Copy + Owned>(
   verdicts: Verdicts<Item>,
@@ -64,8 +65,10 @@ internal fn plan<Item: Key + Copy + Owned>(
   allowances: Allowances,
   expected_faults: Size,
   limits: Limits,
+  blanks: Blanks,
 ) -> List<List<Item>> {
   proved require are_verdicts_on(verdicts, results, allowances)
+  proved require verdicts.unresolved.is_empty() or limits.allow_round_of(1 + blanks)
 
   claim every pool in result {
     1 <= pool.size <= limits.max_pool_size and narrows(pool, results, allowances)
@@ -77,10 +80,10 @@ internal fn plan<Item: Key + Copy + Owned>(
 
   claim every item in verdicts.unresolved {
     entered = result.count(pool => pool.has(item))
-    entered == 1 or (entered == 0 and limits.max_pools == result.size)
+    entered == 1 or (entered == 0 and limits.max_pools == result.size + blanks)
   }
 
-  claim limits.allow_round_of(result.size)
+  claim result.is_empty() or limits.allow_round_of(result.size + blanks)
   claim result.is_empty() == verdicts.unresolved.is_empty()
 
   item_count = verdicts.cleared.size + verdicts.faulty.size + verdicts.unresolved.size
@@ -96,7 +99,7 @@ internal fn plan<Item: Key + Copy + Owned>(
     queue.map(entry => entry.key).count_of(item) == Int(verdicts.unresolved.has(item))
   }
 
-  round = cut_into_pools(queue, limits)
+  round = cut_into_pools(queue, limits, blanks)
 
   // No pool has an item twice, so counting its pools is the same as counting how often it's dealt.
   prove every pool in round {
@@ -115,9 +118,11 @@ internal fn plan<Item: Key + Copy + Owned>(
 fn cut_into_pools<Item: Key + Copy + Owned>(
   queue: [MapEntry<Item, Positive>],
   limits: Limits,
+  blanks: Blanks,
 ) -> List<List<Item>> {
   spec items = queue.map(entry => entry.key)
 
+  proved require queue.is_empty() or limits.allow_round_of(1 + blanks)
   proved require every i in 0..queue.size {
     every j in 0..i { queue[j].value <= queue[i].value }
   }
@@ -133,13 +138,13 @@ fn cut_into_pools<Item: Key + Copy + Owned>(
   }
 
   claim every item: Item { times_dealt(result, item) <= items.count_of(item) }
-  claim limits.max_pools == result.size
+  claim limits.max_pools == result.size + blanks
     or every item: Item { times_dealt(result, item) == items.count_of(item) }
-  claim limits.allow_round_of(result.size)
+  claim result.is_empty() or limits.allow_round_of(result.size + blanks)
   claim result.is_empty() == queue.is_empty()
 
   var pools = List<List<Item>>(), start = 0
-  while start < queue.size and limits.max_pools != pools.size {
+  while start < queue.size and limits.max_pools != pools.size + blanks {
     invariant every item: Item { times_dealt(pools, item) == items[..start].count_of(item) }
 
     size = min(queue[start].value, queue.size - start)

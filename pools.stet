@@ -29,8 +29,8 @@ pub data Report<Item: Key + Copy + Owned> {
   faulty: List<Item>,
   unresolved: List<Item>,
 
-  // The pools to test next, beginning with the items that have to go in the smallest ones. It's
-  // empty exactly when nothing is unresolved.
+  // The pools to test next, beginning with the items that have to go in the smallest ones, and
+  // ending with the blanks. It's empty exactly when nothing is unresolved.
   next_round: List<List<Item>>,
 
   // The same list as a refusal would give. These ones are within the allowances.
@@ -165,6 +165,10 @@ spec fn ends_with_blanks<Item: Exact>(round: [List<Item>], blanks: Int) -> Bool 
     and every at, pool in round { pool.is_empty() == (at >= round.size - blanks) }
 }
 
+fn add_blanks<Item: Key + Copy + Owned>(edit round: List<List<Item>>, blanks: Blanks) {
+  if not round.is_empty() { round.grow_by(blanks, []) }
+}
+
 // Draws the pools to test first, and adds the blanks. The same random numbers give the same pools.
 pub fn Screening.first_round(self, edit rng: Rng) -> List<List<Item>> {
   claim ends_with_blanks(result, @blanks)
@@ -200,7 +204,7 @@ pub fn Screening.first_round(self, edit rng: Rng) -> List<List<Item>> {
   pool_count = @limits.first_pool_count(@items.size, @expected_faults, @blanks)
   proof distinct_items_occur_once(@items)
   var round = design.draw(@items, @limits.pools_per_item, pool_count, edit rng)
-  round.grow_by(@blanks, [])
+  add_blanks(edit round, @blanks)
   round
 }
 
@@ -235,9 +239,10 @@ pub fn Screening.interpret(self, results: [PoolResult<Item>]) -> Report<Item> fa
       )
   }
 
+  claim if succeeds { ends_with_blanks(result.next_round, @blanks) }
   claim if succeeds {
     every pool in result.next_round {
-      1 <= pool.size <= @limits.max_pool_size
+      pool.size <= @limits.max_pool_size
         and narrows(pool, results, @allowances)
         and every item in pool { result.unresolved.has(item) and pool.count_of(item) == 1 }
     }
@@ -269,7 +274,9 @@ pub fn Screening.interpret(self, results: [PoolResult<Item>]) -> Report<Item> fa
   }
 
   verdicts = decode.verdicts(@items, results, passes, @allowances)
-  next_round = follow_up.plan(verdicts, results, @allowances, @expected_faults, @limits)
+  var next_round =
+    follow_up.plan(verdicts, results, @allowances, @expected_faults, @limits, @blanks)
+  add_blanks(edit next_round, @blanks)
 
   // If no results contradict each other, none can be overruled, so they needn't be read again.
   proof evidence.only_contradictions_overrule(results, @allowances)

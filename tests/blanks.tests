@@ -1,6 +1,9 @@
 // Blanks are the empty pools that end each round.
 
-import pools { Allowances, Blanks, Limits, PoolResult, Screening, SetupError }
+import pools {
+  Allowances, Blanks, Contradiction, Limits, PoolResult, Report, ResultsError, Screening,
+  SetupError,
+}
 import random
 import ./helpers { numbers }
 
@@ -13,6 +16,14 @@ fn screening_of(
   allowances: Allowances = Allowances {},
 ) -> Screening<Char> {
   Screening<Char>.new(items.char_list(), 1, one_pool_each, allowances, blanks)
+}
+
+fn passed(members: Str) -> PoolResult<Char> {
+  PoolResult { members: members.char_list(), outcome: :passed }
+}
+
+fn failed(members: Str) -> PoolResult<Char> {
+  PoolResult { members: members.char_list(), outcome: :failed }
 }
 
 fn first_round_of<Item: Key + Copy + Owned>(screening: Screening<Item>) -> List<List<Item>> {
@@ -75,4 +86,83 @@ test "a round that the blanks make too large to count is refused" {
 
   expect Screening<Int>.new([1], 1, limits, blanks: 99) succeeds
   expect Screening<Int>.new([1], 1, limits, blanks: 100) fails :too_large
+}
+
+test "a later round ends with the blanks, until nothing is unresolved" {
+  screening = screening_of("ABCD", blanks: 2)
+  first = [passed("AB"), failed("CD"), passed(""), passed("")]
+  expect screening.interpret(first) == Report<Char> {
+    cleared: ['A', 'B'],
+    faulty: [],
+    unresolved: ['C', 'D'],
+    next_round: [['C'], ['D'], [], []],
+  }
+
+  expect screening.interpret(first + [passed("C"), failed("D"), passed(""), passed("")])
+    == Report<Char> { cleared: ['A', 'B', 'C'], faulty: ['D'], unresolved: [], next_round: [] }
+}
+
+test "the blanks' results may be left out" {
+  screening = screening_of("ABCD", blanks: 2)
+  report = screening.interpret([passed("AB"), failed("CD")])
+  expect report == screening.interpret([passed("AB"), failed("CD"), passed(""), passed("")])
+  expect report.next_round == [['C'], ['D'], [], []]
+}
+
+test "a blank that failed is refused, whatever the allowances" {
+  allowed = each(0, 5)
+  screening = screening_of("ABCD", 2, Allowances { false_passes: allowed, false_failures: allowed })
+  results = [passed("AB"), failed("CD"), passed(""), failed("")]
+  expect screening.interpret(results) fails ResultsError.contradictions([
+    Contradiction { failed: 3, passed: [] },
+  ])
+}
+
+test "with no items there's no next round either" {
+  limits = Limits { ..one_pool_each, max_pools: each(none, 1, 2, 3) }
+  expect Screening<Int>.new([], 1, limits, blanks: 2).interpret([])
+    == Report<Int> { cleared: [], faulty: [], unresolved: [], next_round: [] }
+}
+
+test "a blank's result takes up a position" {
+  screening = screening_of("AB", 1, Allowances { false_failures: 1 })
+  first = [passed("A"), failed("AB"), passed("")]
+  expect screening.interpret(first)
+    == Report<Char> { cleared: ['A'], faulty: [], unresolved: ['B'], next_round: [['B'], []] }
+
+  expect screening.interpret(first + [passed("B"), passed("")]) == Report<Char> {
+    cleared: ['A', 'B'],
+    faulty: [],
+    unresolved: [],
+    next_round: [],
+    contradictions: [Contradiction { failed: 1, passed: [0, 3] }],
+    overruled: [1],
+  }
+}
+
+test "if a later round is full, items wait and the blanks don't" {
+  limits = Limits { ..one_pool_each, max_pools: 3 }
+  screening = Screening<Char>.new("ABCD".char_list(), 1, limits, blanks: 2)
+  expect screening.interpret([passed("AB"), failed("CD")]).next_round == [['C'], [], []]
+}
+
+test "a blank adds one pool to each round of README.md's first search" {
+  (blanks, sizes) = each((0, [40, 13, 6]), (1, [41, 14, 7]))
+  limits = Limits { pools_per_item: 4, max_pool_size: 100 }
+  screening = Screening<Int>.new(numbers(1000), 5, limits, blanks: blanks)
+  var round = first_round_of(screening), results = List<PoolResult<Int>>()
+  for size in sizes {
+    expect round.size == size
+    expect round.count(pool => pool.is_empty()) == blanks
+    expect round.last_items(blanks).all(pool => pool.is_empty())
+    for pool in round {
+      has_fault = pool.any(part => part % 200 == 7)
+      results.push(PoolResult { members: pool, outcome: if has_fault { :failed } else { :passed } })
+    }
+
+    round = screening.interpret(results).next_round
+  }
+
+  expect round.is_empty()
+  expect screening.interpret(results).faulty == [7, 207, 407, 607, 807]
 }

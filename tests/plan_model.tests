@@ -27,8 +27,9 @@ fn model_round(
     }
   }
 
-  if screening.limits.max_pools is some(most) { round.truncate(most) }
-  round
+  if screening.limits.max_pools is some(most) { round.truncate(most - screening.blanks) }
+  if round.is_empty() { return [] }
+  round + List.filled(screening.blanks, List<Int>())
 }
 
 // The item is among several groups that should each hold a fault, and its pool may be half the
@@ -62,14 +63,15 @@ fn true_results(edit rng: Rng) -> List<PoolResult<Int>> {
 
 fn any_screening(edit rng: Rng, allowances: Allowances = Allowances {}) -> Screening<Int> {
   max_pool_size = 2 + rng.below(14)
+  blanks = if rng.chance(0.5) { 0 } else { rng.between(1, 4) }
   max_pools = if rng.chance(0.5) {
     none
   } else {
-    some(item_count.ceil_div(max_pool_size) + rng.below(3))
+    some(item_count.ceil_div(max_pool_size) + blanks + rng.below(3))
   }
 
   limits = Limits { pools_per_item: 1, max_pool_size, max_pools }
-  Screening<Int>.new(numbers(item_count), rng.below(4), limits, allowances)
+  Screening<Int>.new(numbers(item_count), rng.below(4), limits, allowances, blanks)
 }
 
 test "the next round is the model's" (seed: u32) {

@@ -1,18 +1,29 @@
 // Runs whole searches at a size where a quadratic step would never finish.
 
-import pools { Allowances, Limits, PoolResult, Screening }
+import pools { Allowances, Blanks, Limits, PoolResult, Screening }
 import random
 
 fn main() -> u8 {
   one_of_each = Allowances { false_passes: 1, false_failures: 1 }
-  if finds_every_fault(Allowances {}) and finds_every_fault(one_of_each) { 0 } else { 1 }
+  found = [
+    finds_every_fault(Allowances {}, blanks: 0),
+    finds_every_fault(one_of_each, blanks: 0),
+    finds_every_fault(Allowances {}, blanks: 100),
+  ]
+
+  if found.has(false) { 1 } else { 0 }
 }
 
-fn finds_every_fault(allowances: Allowances) -> Bool {
+fn finds_every_fault(allowances: Allowances, blanks: Blanks) -> Bool {
   items = List.filled_by(1_000_000, number => number)
   limits = Limits { pools_per_item: 4, max_pool_size: 100 }
-  screening =
-    Screening<Int>.new(items, expected_faults: 5000, limits: limits, allowances: allowances)
+  screening = Screening<Int>.new(
+    items,
+    expected_faults: 5000,
+    limits: limits,
+    allowances: allowances,
+    blanks: blanks,
+  )
 
   var rng = random.new(1), results = List<PoolResult<Int>>()
   faults = Set.of(rng.sample(items, 5000))

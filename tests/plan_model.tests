@@ -136,3 +136,29 @@ test "with allowances, the next round is the model's, in whatever order the resu
       == report
   }
 }
+
+test "blanks that passed change no verdict and no plan, wherever they come" (seed: u32) {
+  var rng = random.new(seed)
+  for _ in 0..20 {
+    allowances = Allowances { false_passes: rng.below(2), false_failures: rng.below(2) }
+    screening = any_screening(edit rng, allowances)
+
+    // The second lot is of other faults, so it may contradict the first.
+    var results = true_results(edit rng) + true_results(edit rng)
+    results.retain(pool => not pool.members.is_empty())
+    var with_blanks = copy results
+    for _ in 0..rng.between(1, 5) {
+      with_blanks.insert(rng.below(with_blanks.size + 1), passed([]))
+    }
+
+    report = screening.interpret(results) catch :contradictions(_) {
+      expect screening.interpret(with_blanks) fails :contradictions(_)
+      continue
+    }
+
+    other = screening.interpret(with_blanks)
+    expect Report { ..other, contradictions: report.contradictions, overruled: report.overruled }
+      == report
+    expect other.overruled.map(at => with_blanks[at]) == report.overruled.map(at => results[at])
+  }
+}

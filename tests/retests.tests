@@ -14,7 +14,7 @@ fn thousand_items(allowances: Allowances) -> Screening<Int> {
 data Search { report: Report<Int>, tests: Int, wrong: List<Size> }
 
 // `errs` is given each result's position, its pool and whether that should fail. Every round is
-// checked against the limits, and so is the length of the search.
+// checked against the limits and for its blanks, and so is the length of the search.
 fn search(
   screening: Screening<Int>,
   faults: [Int],
@@ -32,6 +32,11 @@ fn search(
   var rng = random.new(seed), results = List<PoolResult<Int>>(), wrong = List<Size>()
   var round = screening.first_round(edit rng), later_rounds = 0, later_tests = Map<Int, Int>()
   loop {
+    drawn = round.size - screening.blanks
+    expect drawn >= 1
+    expect round[..drawn].all(pool => 1 <= pool.size <= limits.max_pool_size)
+    expect round[drawn..].all(pool => pool.is_empty())
+    if limits.max_pools is some(most) { expect round.size <= most }
     for pool in round {
       has_fault = pool.any(item => faults.has(item))
       is_wrong = errs(results.size, pool, has_fault)
@@ -46,12 +51,7 @@ fn search(
     later_rounds += 1
     for item in round.flat_map(pool => copy pool) { later_tests.increment(item) }
     expect later_tests.all((_, count) => count <= most_tests)
-    expect round.all(pool => 1 <= pool.size <= limits.max_pool_size)
-    expect if limits.max_pools is some(most) {
-      round.size <= most
-    } else {
-      later_rounds <= most_tests
-    }
+    if limits.max_pools is none { expect later_rounds <= most_tests }
   }
 }
 
@@ -95,11 +95,12 @@ test "retests are pooled, so they cost less than searching twice" {
 fn any_screening(edit rng: Rng) -> Screening<Int> {
   pools_per_item = rng.between(1, 3)
   max_pool_size = rng.between(1, 24)
-  fewest = (24 * pools_per_item).ceil_div(max_pool_size)
+  blanks = if rng.chance(0.5) { 0 } else { rng.between(1, 3) }
+  fewest = (24 * pools_per_item).ceil_div(max_pool_size) + blanks
   max_pools = if rng.chance(0.5) { none } else { some(fewest + rng.below(3)) }
   limits = Limits { pools_per_item, max_pool_size, max_pools }
   allowances = Allowances { false_passes: rng.below(4), false_failures: rng.below(4) }
-  Screening<Int>.new(numbers(24), rng.below(4), limits, allowances)
+  Screening<Int>.new(numbers(24), rng.below(4), limits, allowances, blanks)
 }
 
 test "a tester who errs as often as is allowed still finds exactly the faults" (seed: u32) {
@@ -116,7 +117,9 @@ test "a tester who errs as often as is allowed still finds exactly the faults" (
       screening.allowances.false_failures
     }
 
-    errs = charged.all(item => errors[item] < allowed) and rng.chance(eagerness)
+    // A blank that failed would be beyond any allowances.
+    errs =
+      not pool.is_empty() and charged.all(item => errors[item] < allowed) and rng.chance(eagerness)
     if errs {
       for item in charged { errors[item] += 1 }
     }
@@ -137,7 +140,7 @@ test "a tester who answers at random gets an end or a refusal, within the limits
     screening,
     [],
     seed,
-    (_, _, _) => rng.chance(failure_rate),
+    (_, pool, _) => rng.chance(if pool.is_empty() { 0.02 } else { failure_rate }),
   ) catch :contradictions(found) {
     expect not found.is_empty()
   }

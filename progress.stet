@@ -92,7 +92,8 @@ pub spec fn makes_progress(
     }
 }
 
-// `later` holds the results of a planned round, with any outcomes.
+// `later` holds the results of a planned round, with any outcomes. Its blanks use nothing up, but
+// it never begins with one.
 pub proof fn a_round_makes_progress(
   results: [PoolResult<Text>],
   later: [PoolResult<Text>],
@@ -100,9 +101,10 @@ pub proof fn a_round_makes_progress(
   items: [Text],
   max_pool_size: Int,
 ) {
-  require later.size >= 1, every item in items { times_tested(later, item) <= 1 }
+  require later.size >= 1, later[0].members.size >= 1
+  require every item in items { times_tested(later, item) <= 1 }
   require every pool in later {
-    1 <= pool.members.size <= max_pool_size
+    pool.members.size <= max_pool_size
       and narrows(pool.members, results, allowances)
       and every item in pool.members {
         items.has(item) and is_unresolved(results, allowances, item)

@@ -230,8 +230,9 @@ pub fn unresolved_items_are_in_doubt(
   )
 }
 
-// If no errors are allowed, no test is planned whose outcome is already known. Some set of faults
-// that would give these results would fail the pool, and another would pass it.
+// If no errors are allowed, no test is planned whose outcome is already known, apart from the
+// blanks. Some set of faults that would give these results would fail the pool, and another would
+// pass it.
 pub fn no_test_is_wasted(
   screening: Screening<Text>,
   results: [PoolResult<Text>],
@@ -240,6 +241,7 @@ pub fn no_test_is_wasted(
   spec allowances = screening.allowances
 
   proved require allows_no_errors(screening.allowances)
+  proved require screening.blanks == 0 or not pool.is_empty()
 
   claim if succeeds { result }
 

@@ -5,9 +5,10 @@
 must not panic
 
 import random { Rng }
+import ./decode { Verdicts }
 import ./evidence {
   accuses, is_cleared, is_convicted, is_false_failure, is_impossible, is_overruled, is_unresolved,
-  names_only, no_failure_is_false, times_failed_falsely, times_passed,
+  names_only, no_failure_is_false, times_accused, times_failed_falsely, times_passed,
 }
 import ./pools { Allowances, PoolResult, Report, ResultsError, Screening }
 import ./progress {
@@ -186,6 +187,57 @@ pub fn no_item_is_lost(
   report = screening.interpret(results)
   Int(report.cleared.has(item)) + Int(report.faulty.has(item)) + Int(report.unresolved.has(item))
     == Int(screening.items.has(item))
+}
+
+// Taking out the blanks that passed, wherever they are, changes neither the verdicts nor whether
+// the results are refused. So adding some doesn't either.
+pub fn passed_blanks_change_no_verdict(
+  screening: Screening<Text>,
+  results: [PoolResult<Text>],
+) -> Bool {
+  claim result
+
+  rest = results.filter(pool => not is_passed_blank(pool))
+  proof passed_blanks_are_no_evidence(results, rest, screening.allowances)
+  verdicts_on(screening, rest) == verdicts_on(screening, results)
+}
+
+fn is_passed_blank(pool: PoolResult<Text>) -> Bool {
+  pool.outcome is :passed and pool.members.is_empty()
+}
+
+// Every count that the verdicts rest on is of pools that hold some item.
+proof fn passed_blanks_are_no_evidence(
+  results: [PoolResult<Text>],
+  rest: [PoolResult<Text>],
+  allowances: Allowances,
+) {
+  require rest == results.filter(pool => not is_passed_blank(pool))
+
+  claim every item: Text {
+    is_cleared(rest, allowances, item) == is_cleared(results, allowances, item)
+  }
+
+  claim every item: Text {
+    is_convicted(rest, allowances, item) == is_convicted(results, allowances, item)
+  }
+
+  claim is_impossible(rest, allowances) == is_impossible(results, allowances)
+
+  prove every item: Text { times_passed(rest, item) == times_passed(results, item) }
+  prove every item: Text {
+    times_accused(rest, allowances, item) == times_accused(results, allowances, item)
+  }
+
+  prove every item: Text {
+    times_failed_falsely(rest, allowances, item) == times_failed_falsely(results, allowances, item)
+  }
+}
+
+// Returns none if the results are refused.
+fn verdicts_on(screening: Screening<Text>, results: [PoolResult<Text>]) -> Verdicts<Text>? {
+  report = screening.interpret(results) catch _ { return none }
+  Verdicts { cleared: report.cleared, faulty: report.faulty, unresolved: report.unresolved }
 }
 
 // If no errors are allowed, an item stays unresolved only if the results could be true both with it

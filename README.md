@@ -4,7 +4,7 @@ A Stet package that finds a few faulty items among many by testing them in group
 fails if any member is bad. It draws random overlapping pools, works out from your results which
 items are cleared, certainly faulty or unresolved, and plans the next round. Five faults among a
 thousand items take about 62 tests in about three rounds, with the limits below. It can also allow
-for tests that are sometimes wrong.
+for tests that are sometimes wrong, and put blank controls in each round.
 
 ## Using it
 Add it to your program with `stet add PATH/TO/THIS/FOLDER lab/pools`.
@@ -42,7 +42,7 @@ contradiction.
 
 | Call | What it does |
 |-|-|
-| `Screening.new(items, expected_faults, limits, allowances)` | Checks the setup. The allowances are optional. It fails with `:duplicate_item`, with `:too_few_pools`, which says how many are needed, or with `:too_large` if the pools would have over 2^56 members. |
+| `Screening.new(items, expected_faults, limits, allowances, blanks)` | Checks the setup. The allowances and the blanks are optional. It fails with `:duplicate_item`, with `:too_few_pools`, which says how many are needed, or with `:too_large` if the first round would have over 2^56 members or pools. |
 | `first_round(edit rng)` | Draws the first pools. The same random numbers give the same pools. |
 | `interpret(results)` | Takes all your results so far, and returns `cleared`, `faulty`, `unresolved`, `next_round`, `contradictions` and `overruled`. It fails with `:contradictions` if the results are beyond the allowances, or with `:unknown_item` if a result names something that isn't one of the items. |
 
@@ -50,11 +50,11 @@ contradiction.
 |-|-|
 | `pools_per_item` | How many pools each item enters in the first round. 3 or 4 suits most searches. A higher number spends more tests up front, to save rounds. If `max_pool_size` is far below items ÷ expected faults, 1 or 2 is cheaper. |
 | `max_pool_size` | The most items in one pool. |
-| `max_pools` | The most pools in one round, such as the wells of a plate. It's optional. |
+| `max_pools` | The most pools in one round, such as the wells of a plate. Blanks count toward it. It's optional. |
 
-Each limit is a `Positive`, each allowance an `Allowance`, and `expected_faults` a `Size`. Check a
-number from outside with `Positive.of(n)`, `Allowance.of(n)` or `Size.of(n)`, since one that's out of
-range would panic in your code.
+Each limit is a `Positive`, each allowance an `Allowance`, `blanks` a `Blanks`, and `expected_faults`
+a `Size`. Check a number from outside with `Positive.of(n)`, `Allowance.of(n)`, `Blanks.of(n)` or
+`Size.of(n)`, since one that's out of range would panic in your code.
 
 - **The expected count only sizes the pools.** A wrong guess costs tests, and never changes a verdict.
 - **Pooling only pays while faults are rare.** If you expect one item in 2 × `pools_per_item` to be
@@ -66,7 +66,8 @@ range would panic in your code.
 - **A contradiction** gives the positions in your list of a failed pool, and of passed pools that
   cover all its members. With no allowances, any contradiction is a refusal.
 - **A refusal** lists every contradiction. Test those pools again, replace or remove the wrong
-  results, and call `interpret` again. There are no verdicts until then.
+  results, and call `interpret` again. There are no verdicts until then. If a
+  [blank](#blank-controls) failed, look at its whole round.
 - **With no allowances, tests are taken at their word.** A wrong result that contradicts no other
   can't be noticed, and can give a wrong verdict. So can a fault that only shows when two items are
   together.
@@ -137,15 +138,50 @@ search above, with every result right:
 | 1 | 1 | 95 | 5.5 |
 | 2 | 2 | 133 | 7.6 |
 
+## Blank controls
+A blank is a test with nothing in it, which fails only if something is contaminated. Ask for 0 to 100
+of them, and each round ends with that many empty pools. If you leave `blanks` out, there are none.
+
+```stet
+import lab/pools { Limits, Screening }
+import random
+
+fn main() {
+  limits = Limits { pools_per_item: 1, max_pool_size: 10 }
+  screening = Screening<Int>.new([1, 2, 3, 4], expected_faults: 1, limits: limits, blanks: 2)
+
+  var rng = random.new(1)
+  Console.print("{screening.first_round(edit rng).map(pool => pool.size)}")  // [2, 2, 0, 0]
+}
+```
+
+Test the blanks like any other pool, and hand back their results with the rest.
+
+- **A blank that failed means that other results of its round may be false failures.** Look at them
+  all, and don't just remove the blank's result. `interpret` refuses a failed blank, whatever the
+  allowances, as a contradiction with no passes. But the refusal can't list a false failure that
+  contradicts nothing, and if you keep one, a good item may be blamed.
+- **A blank that passed** changes no verdict and no plan. Its result takes up a position like any
+  other, and you may leave it out.
+- **Blanks count toward `max_pools`.** A plate of 96 with 2 blanks has 94 pools for the items. If
+  they need more in the first round, the setup fails with `:too_few_pools`, whose number includes the
+  blanks. In a later round, some items wait.
+- **Blanks alone don't make a round.** With no items the first round has no pools, and with nothing
+  unresolved the next round has none.
+
 ## What's proved
-- A setup is refused only if it repeats an item, is too large, or can't fit in `max_pools`.
-  `:duplicate_item` gives both positions of the first repeat, and `:too_few_pools` gives your
+- A setup is refused only if it repeats an item, is too large, or can't fit in `max_pools` with its
+  blanks. `:duplicate_item` gives both positions of the first repeat, and `:too_few_pools` gives your
   `max_pools` and the least that would be accepted.
-- In the first round, every item enters exactly the requested number of distinct pools, and the
-  pools' sizes differ by at most one. In no round is a pool empty or overfilled, or `max_pools`
-  exceeded.
-- The first round has 2 × `expected_faults` × `pools_per_item` pools, or the nearest number that the
-  limits allow with none empty.
+- In the first round, every item enters exactly the requested number of distinct pools, and those
+  pools' sizes differ by at most one. In no round is a pool overfilled, or `max_pools` exceeded,
+  counting the blanks.
+- Every round that has any pools ends with exactly the blanks that you asked for, and has no other
+  empty pool. No round has only blanks.
+- Blanks that passed change no verdict, nor whether the results are refused. Results with a blank
+  that failed are always refused.
+- Before its blanks, the first round has 2 × `expected_faults` × `pools_per_item` pools, or the
+  nearest number that the limits allow with none empty.
 - An item is cleared exactly when it's in more passed pools than `false_passes`, and faulty exactly
   when it's the sole uncleared member of more failed pools than `false_failures`. The rest are
   unresolved, and no item gets two verdicts.
@@ -160,8 +196,8 @@ search above, with every result right:
 - `overruled` has just the passed pools with a faulty member and the failed pools whose members are
   all cleared, in rising order.
 - The next round has only unresolved items, each in one pool, and leaves none out unless it has
-  reached `max_pools`. It's empty only when nothing is unresolved. Each of its pools is a single
-  item, or at most half the size of any failed pool that a member was in. That size counts a
+  reached `max_pools`. It's empty only when nothing is unresolved. Each of its pools is a blank, a
+  single item, or at most half the size of any failed pool that a member was in. That size counts a
   repeated member once, and leaves out the cleared ones unless a known fault explains the failure.
 - Following the rounds comes to an end, with any limits and from any results about your items.
   Whatever your tests say, it ends with nothing unresolved or with a refusal. If they stay within
@@ -173,7 +209,8 @@ search above, with every result right:
 
 These are proved only when both allowances are 0:
 - An item stays unresolved only if the results could be true both with it faulty and with it good.
-- No pool in the next round has an outcome that the results so far already decide.
+- Apart from the blanks, no pool in the next round has an outcome that the results so far already
+  decide.
 - A report's `contradictions` and `overruled` are empty.
 
 ### Where the proofs stop
@@ -191,15 +228,16 @@ These are proved only when both allowances are 0:
 ## What's only tested
 - How many tests and rounds a search typically takes. The proved limit is the worst case.
 - That the first round is well mixed, and that the same random numbers give the same pools, with any
-  allowances.
+  allowances. So they do with any blanks, if `max_pools` has room for both.
+- That a blank that passed doesn't change the next round.
 - That later pools are as large as they may be, that the items that need the smallest pools come
   first, and that the last in that order wait. These are compared with a slow model.
 - That a search still finds every fault if you leave pools out or add tests of your own, and that it
-  goes on once you've mended a refusal. These are tried with no allowances.
+  goes on once you've mended a refusal. These are tried with no allowances or blanks.
 - That reordering results, or repeating or reordering their members, doesn't change the next round.
   With no allowances, nor does repeating a result.
 - The errors' wording, and that contradictions and their passes are listed in the results' order.
 - That a program that imports the package can be released. This is tried with the examples above,
   and with nine types of item.
 - A search of a million items with 5,000 faults, which takes a few seconds, with both allowances 0
-  or both 1.
+  or both 1, and with 100 blanks.

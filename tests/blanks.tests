@@ -56,6 +56,14 @@ test "a full plate gives up pools of items to make room for the blanks" {
   expect numbers(1000).all(item => round.count(pool => pool.has(item)) == 4)
 }
 
+test "blanks leave the other pools alone if the plate has room for both" {
+  limits = Limits { pools_per_item: 4, max_pool_size: 100 }
+  without = first_round_of(Screening<Int>.new(numbers(1000), 6, limits))
+  plate = Limits { ..limits, max_pools: each(50, 96) }
+  expect first_round_of(Screening<Int>.new(numbers(1000), 6, plate, blanks: 2))
+    == without + [[], []]
+}
+
 test "a setup with no room for the blanks is refused, and told the least that's accepted" {
   blanks = each(1, 2, 100)
 

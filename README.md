@@ -170,56 +170,64 @@ Test the blanks like any other pool, and hand back their results with the rest.
   unresolved the next round has none.
 
 ## What's proved
+`Screening.new`, `first_round` and `interpret` never panic, short of running out of memory.
+
+**The setup**
 - A setup is refused only if it repeats an item, is too large, or can't fit in `max_pools` with its
   blanks. `:duplicate_item` gives both positions of the first repeat, and `:too_few_pools` gives your
   `max_pools` and the least that would be accepted.
-- In the first round, every item enters exactly the requested number of distinct pools, and those
-  pools' sizes differ by at most one. In no round is a pool overfilled, or `max_pools` exceeded,
-  counting the blanks.
+
+**The rounds**
+- No pool is overfilled, and no round has more than `max_pools` pools, counting its blanks.
 - Every round that has any pools ends with exactly the blanks that you asked for, and has no other
   empty pool. No round has only blanks.
-- Blanks that passed change no verdict, nor whether the results are refused. Results with a blank
-  that failed are always refused.
+- In the first round, every item enters exactly the requested number of distinct pools, and those
+  pools' sizes differ by at most one.
 - Before its blanks, the first round has 2 × `expected_faults` × `pools_per_item` pools, or the
   nearest number that the limits allow with none empty.
-- An item is cleared exactly when it's in more passed pools than `false_passes`, and faulty exactly
-  when it's the sole uncleared member of more failed pools than `false_failures`. The rest are
-  unresolved, and no item gets two verdicts.
-- If your results are within the allowances, as true ones always are, they're accepted, no faulty
-  item is cleared, no good one is blamed and no true result is overruled. An empty pool that failed
-  is never within them.
+- The next round has only unresolved items, each in one pool, and leaves none out unless it has
+  reached `max_pools`. It's empty only when nothing is unresolved.
+- After a pool fails, its members are next tested alone, or in pools at most half as large as its
+  number of suspects. Those are its uncleared members, or all its members if one is declared faulty.
+
+**The verdicts**
+- An item is cleared exactly when it's in more passed pools than `false_passes`. It's declared faulty
+  exactly when it's the sole uncleared member of more failed pools than `false_failures`. The rest
+  are unresolved, and no item gets two verdicts.
+- `overruled` has just the passed pools with a member that's declared faulty, and the failed pools
+  whose members are all cleared, in rising order.
+- If your tests stay within the allowances, as tests that never err do, the results are accepted. No
+  item that's really faulty is cleared, no good one is blamed, and no true result is overruled. †
+- Blanks that passed change no verdict, nor whether the results are refused. †
+
+**Refusals and contradictions**
 - If the results name something that isn't an item, you're given the position of the first such
   member, even if they also contradict each other.
-- Results that no set of faults could give within the allowances are refused.
-- A refusal and a report both list every contradiction once, with the latest pass for each member
-  and no others.
-- `overruled` has just the passed pools with a faulty member and the failed pools whose members are
-  all cleared, in rising order.
-- The next round has only unresolved items, each in one pool, and leaves none out unless it has
-  reached `max_pools`. It's empty only when nothing is unresolved. Each of its pools is a blank, a
-  single item, or at most half the size of any failed pool that a member was in. That size counts a
-  repeated member once, and leaves out the cleared ones unless a known fault explains the failure.
-- Following the rounds comes to an end, with any limits and from any results about your items.
-  Whatever your tests say, it ends with nothing unresolved or with a refusal. If they stay within
-  the allowances, it ends with exactly the faulty items found, the rest cleared, and exactly the wrong
-  results overruled.
-- After the first round, an item is tested at most 1 + log₂ `max_pool_size` + `false_passes` +
-  `false_failures` times. Without `max_pools`, there are at most that many more rounds.
-- No call panics, short of running out of memory.
+- Results with a blank that failed are refused, since that's within no allowances.
+- Results that no set of faults could give within the allowances are refused. †
+- A `:contradictions` refusal and a report both list every contradiction once. Each names the latest
+  pass for each member of its failed pool, and no other pass.
 
-These are proved only when both allowances are 0:
-- An item stays unresolved only if the results could be true both with it faulty and with it good.
+**Whole searches**
+- Following the rounds comes to an end, with any limits and from any results about your items.
+  Whatever your tests say, it ends with nothing unresolved or with a refusal. †
+- If your tests stay within the allowances, a search ends with exactly the faulty items found, the
+  rest cleared, and exactly the wrong results overruled. †
+- After the first round, an item is tested at most 1 + log₂ `max_pool_size` + `false_passes` +
+  `false_failures` times. Without `max_pools`, there are at most that many more rounds. †
+
+**Only when both allowances are 0**
+- An item stays unresolved only if the results could be true both with it faulty and with it good. †
 - Apart from the blanks, no pool in the next round has an outcome that the results so far already
-  decide.
-- A report's `contradictions` and `overruled` are empty.
+  decide. †
+- A report's `contradictions` and `overruled` are empty. †
 
 ### Where the proofs stop
-- The claims about one call, in pools.stet, are checked for items that are Texts or Ints. Those about
-  real faults and whole searches, in proved.stet, are checked for Texts. Other types share the same
-  code, but aren't checked. If you claim something of a call, your program proves what it needs for
-  your own type.
-- They assume that the standard library and `random` work.
-- The claims about whole searches suppose that you test every pool of each round, and pass all your
+- The rules marked † are proved for items that are Texts, in proved.stet. The rest are proved for
+  Texts and Ints, in pools.stet. Other types share the same code, but aren't checked. If you claim
+  something of a call, your program proves what it needs for your own type.
+- The proofs assume that the standard library and `random` work.
+- The rules for whole searches suppose that you test every pool of each round, and pass all your
   results to `interpret`. progress.stet has the reason why the rounds end.
 - Nothing is proved about time or memory. The first round holds `pools_per_item` copies of every
   item, and `:too_large` doesn't mean that anything smaller fits in memory. Each `interpret` reads

@@ -44,3 +44,54 @@ Allowances are 0 unless they're given, and () is a blank.
 6. **Importers can reach the helper methods of `Limits`,** which README.md doesn't offer. With
    `pools_per_item: 1 << 55`, `fewest_pools(4)` panics on its `require`. No real search is that
    large. Should they be hidden?
+
+## 2027-01-09, second review, at 839c53f
+**No bug found.** This one looked where the review above didn't.
+
+### What I tried
+All but the demo ran from separate programs that import the package.
+- Mending refusals with allowances and blanks, which the tests only do without them. In 5,000
+  searches whose tester erred one time in ten, retesting the named pools always mended a result.
+  All 3,482 that ended within the allowances found exactly their faults.
+- Whole searches with wrong results: each single one in README.md's first example, each pair of
+  false failures in its first round, error rates of 1% and 5%, and faults that need two items.
+- The cost in tests as one argument changes, over 200 seeds each, with faults scattered or side by
+  side. None cost more than README.md would lead me to expect.
+- 131,072 items of each of 15 kinds, such as grid positions, records, lists of flags, times and
+  recursive variants. Each search was right, and took 0.1 to 7 s. Also empty and look-alike texts.
+- Releasing a program that has `must not panic`, six more item types, allowances, blanks, and claims
+  of its own about the calls.
+- Saving results and limits as JSON, checking outside numbers with `Positive.of` and the like,
+  sharing one `Screening` among eight tasks, and the demo.
+
+### Gaps for the owner to decide
+These aren't bugs, and the numbers go on from the list above. README.md names 7 and 9. "The example"
+is its first one, with seed 1, 59 tests, and faults 7, 207, 407, 607 and 807. Allowances are 0 unless
+they're given.
+
+7. **With no allowances, one wrong result often gives a wrong answer with no warning.** I made each
+   of the example's 59 results wrong in turn. 41 searches were refused, and 18 ended with a wrong
+   answer and no contradiction. If result 6 passes falsely, faulty item 7 is cleared. If result 5
+   fails falsely, good item 297 is blamed. README.md says that this can happen, but not how often.
+   Should it, or should the first example use allowances?
+8. **`false_failures: 1` covers little more than one false failure in the whole first round.**
+   README.md says that allowances count "for each item, and not for the whole search", which sounds
+   roomy. But most first-round pools share items, so two false failures usually exceed it. Give the
+   example both allowances 1, and fail two of its 24 good first-round pools. Of the 276 pairs, 211
+   are refused (such as results 0 and 10), and 4 blame a good item (5 and 27 blame item 6). With 5
+   random faults and 5% of good pools failing, 46% of 2,000 searches were refused and 14% blamed a
+   good item. Both allowances 2 made that 24% and 7%. Should README.md say how to choose one?
+9. **A fault that needs two items usually gives an all-clear.** SPEC.md names plugins, which often
+   fail only together. With the example's setup, let a pool fail only if it has both 7 and 207. For
+   644 of 1,000 seeds the first round clears every item, and ends the search. Allowances don't help.
+10. **A refusal doesn't say which contradictions caused it.** With 1 false failure allowed, take
+    (A, B, C, D) passed, (A) failed, (B) failed, (C) failed, (C) failed. All four failures are listed
+    alike, though only C's two are beyond the allowance. Following README.md then costs many tests:
+    in the example with both allowances 1, false failures at 0 and 10 name 37 of the 91 results.
+11. **A retest that's added, and not put in the wrong result's place, never lifts a refusal.**
+    (A, B) passed and (A) failed, followed by (A) passed three times, is still refused. README.md
+    does say to replace or remove the wrong result, but a lab may not be allowed to alter its record.
+12. **A program with `must not panic` can't be released with a recursive item type,** such as
+    `type Plugin = single(Text) | bundle(List<Plugin>)`, since comparing one may run out of stack.
+    That's Stet's rule for any such key, and the program is released without that line, or with
+    `must only panic explicitly`. But rule 7 in NOTES.md makes no exception for it.

@@ -1,9 +1,7 @@
 # Notes
 
 ## Open questions about the spec
-- Do blanks count toward `max_pools`? Their ticket doesn't say. A blank is tested like any other
-  pool, so by rule 2 they do. They leave fewer pools for the items, and a setup with no room for
-  both is refused. If my blanks have wells of their own, I can add their number to `max_pools`.
+None.
 
 ## Rules that must always hold
 1. In the first round, every item enters exactly the number of distinct pools that I asked for.

@@ -5,7 +5,7 @@ import pools {
   SetupError,
 }
 import random
-import ./helpers { numbers }
+import ./helpers { numbers, refusal_message }
 
 const one_pool_each = Limits { pools_per_item: 1, max_pool_size: 10 }
 
@@ -124,6 +124,17 @@ test "a blank that failed is refused, whatever the allowances" {
   expect screening.interpret(results) fails ResultsError.contradictions([
     Contradiction { failed: 3, passed: [] },
   ])
+}
+
+test "a failed blank's message points at its whole round" {
+  screening = screening_of("ABCD", blanks: each(0, 1))
+  results = [passed("AB"), failed("CD"), passed(""), failed("C"), failed("D"), failed("")]
+  expect screening.interpret(results) fails ResultsError.contradictions([
+    Contradiction { failed: 5, passed: [] },
+  ])
+
+  expect refusal_message(screening, results)
+    == "result 5 is a blank that failed, so check every result of its round for false failures"
 }
 
 test "with no items there's no next round either" {

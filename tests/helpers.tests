@@ -11,3 +11,12 @@ pub fn screening_of(item_count: Size) -> Screening<Int> {
 
 pub fn passed(members: [Int]) -> PoolResult<Int> { PoolResult { members, outcome: :passed } }
 pub fn failed(members: [Int]) -> PoolResult<Int> { PoolResult { members, outcome: :failed } }
+
+// Returns none if the results are accepted.
+pub fn refusal_message<Item: Key + Copy + Owned>(
+  screening: Screening<Item>,
+  results: [PoolResult<Item>],
+) -> Text? {
+  _ = screening.interpret(results) catch error { return "{error}" }
+  none
+}

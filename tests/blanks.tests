@@ -185,3 +185,22 @@ test "a blank adds one pool to each round of README.md's first search" {
   expect round.is_empty()
   expect screening.interpret(results).faulty == [7, 207, 407, 607, 807]
 }
+
+test "just the empty pools that failed are said to put their round in doubt" (seed: u32) {
+  var rng = random.new(seed)
+  allowances = Allowances { false_passes: rng.below(3), false_failures: rng.below(3) }
+  screening = screening_of("ABC", rng.below(3), allowances)
+  var results: List<PoolResult<Char>> = [failed("")]
+  for _ in 0..rng.below(12) {
+    members = rng.sample(screening.items, rng.below(3))
+    results.push(PoolResult { members, outcome: if rng.chance(0.5) { :failed } else { :passed } })
+  }
+
+  rng.shuffle(edit results)
+  message = refusal_message(screening, results) else panic("a failed blank is refused")
+  for at, pool in results {
+    advice =
+      "result {at} is a blank that failed, so check every result of its round for false failures"
+    expect message.split_text("; ").has(advice) == (pool == failed(""))
+  }
+}

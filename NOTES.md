@@ -52,5 +52,7 @@ None.
   The blanks never wait.
 - A member that's listed twice in a result is one item. An empty pool may pass, but one that fails
   is a contradiction.
+- Any empty pool that failed, even if I asked for no blanks, reads "result 5 is a blank that failed,
+  so check every result of its round for false failures".
 - A contradiction names only the latest pass for each member, so removing one may bring up another.
 - An unknown item is reported before any contradiction. If there are several, the first is named.

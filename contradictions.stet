@@ -9,7 +9,11 @@ pub data Contradiction { failed: Size, passed: List<Size> }
 
 Contradiction is Shown {
   fn text(self) -> Text {
-    if @passed.is_empty() { return "result {@failed} failed, but has no members" }
+    if @passed.is_empty() {
+      return "result {@failed} is a blank that failed, "
+        + "so check every result of its round for false failures"
+    }
+
     "result {@failed} failed, but its members all passed in results {@passed}"
   }
 }

@@ -45,5 +45,5 @@ test "contradictions read as sentences" {
 
   expect "{error}"
     == "result 1 failed, but its members all passed in results [0, 3]; "
-      + "result 4 failed, but has no members"
+      + "result 4 is a blank that failed, so check every result of its round for false failures"
 }

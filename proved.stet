@@ -71,6 +71,21 @@ proof fn true_results_stay_within(
   }
 }
 
+// It's always safe to allow for the errors of the whole search, however the pools overlap.
+proof fn allowing_for_every_error_is_enough(
+  results: [PoolResult<Text>],
+  allowances: Allowances,
+  faults: [Text],
+) {
+  require every pool in results { pool.outcome is :passed or not pool.members.is_empty() }
+  require results.count(pool => pool.outcome is :passed and has_fault(pool, faults))
+    <= allowances.false_passes
+  require results.count(pool => pool.outcome is :failed and not has_fault(pool, faults))
+    <= allowances.false_failures
+
+  claim stays_within(results, allowances, faults)
+}
+
 // What the decoder's rules come to, if the tester stays within the allowances.
 proof fn the_rules_are_sound(results: [PoolResult<Text>], allowances: Allowances, faults: [Text]) {
   require stays_within(results, allowances, faults)

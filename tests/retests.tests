@@ -6,6 +6,9 @@ import ./helpers { failed, numbers, passed }
 
 const one_of_each = Allowances { false_passes: 1, false_failures: 1 }
 
+// The faulty items of README.md's examples, whose seed is 1.
+const example_faults: List<Int> = [7, 207, 407, 607, 807]
+
 fn thousand_items(allowances: Allowances) -> Screening<Int> {
   Screening<Int>.new(numbers(1000), 5, Limits { pools_per_item: 4, max_pool_size: 100 }, allowances)
 }
@@ -90,6 +93,56 @@ test "retests are pooled, so they cost less than searching twice" {
   }
 
   expect tests <= most * 200
+}
+
+// Fails two of the good first-round pools in README.md's first search.
+fn failing_falsely(allowances: Allowances, first: Int, second: Int) -> Report<Int> {
+  search(
+    thousand_items(allowances),
+    example_faults,
+    1,
+    (at, _, _) => at == first or at == second,
+  ).report
+}
+
+test "two false failures can blame a good item, unless both are allowed for" {
+  expect failing_falsely(one_of_each, 5, 27).faulty == [6] + example_faults
+  report = failing_falsely(Allowances { false_passes: 1, false_failures: 2 }, 5, 27)
+  expect report.faulty == example_faults and report.overruled == [5, 27]
+}
+
+test "most first-round pools share an item, so most pairs of false failures need 2 allowed" {
+  set_time_limit(120s)
+  (false_failures, outcomes) = each((1, (61, 4, 211)), (2, (276, 0, 0)))
+  allowances = Allowances { false_passes: 1, false_failures }
+  var rng = random.new(1), right = 0, wrong = 0, refused = 0
+  round = thousand_items(allowances).first_round(edit rng)
+  good = numbers(round.size).filter(at => not round[at].any(item => example_faults.has(item)))
+  for index, second in good {
+    for first in good[..index] {
+      report = failing_falsely(allowances, first, second) catch :contradictions(_) {
+        refused += 1
+        continue
+      }
+
+      if report.faulty == example_faults { right += 1 } else { wrong += 1 }
+    }
+  }
+
+  expect (right, wrong, refused) == outcomes
+}
+
+// The long-run means are 95.8, 98.8 and 119.7 tests.
+test "a few more false failures are cheap to allow for, and many aren't" {
+  set_time_limit(120s)
+  (false_failures, mean) = each((2, 96), (5, 99), (10, 120))
+  screening = thousand_items(Allowances { false_passes: 1, false_failures })
+  var rng = random.new(0), tests = 0
+  for seed in 1..=100 {
+    tests += search(screening, rng.sample(screening.items, 5), seed, (_, _, _) => false).tests
+  }
+
+  expect (mean - 2) * 100 <= tests <= (mean + 2) * 100
 }
 
 fn any_screening(edit rng: Rng) -> Screening<Int> {

@@ -74,12 +74,18 @@ a `Size`. Check a number from outside with `Positive.of(n)`, `Allowance.of(n)`, 
 
 ## Tests that are sometimes wrong
 Say how often your tests may err, and the later rounds plan the retests. Each allowance is a whole
-number from 0 up, and is 0 if you leave it out. Both count for each item, and not for the whole search.
+number from 0 up, and is 0 if you leave it out.
 
 | Allowance | What it means |
 |-|-|
 | `false_passes` | The most passed pools that any one faulty item may be in. |
 | `false_failures` | The most failed pools with no faulty member that any one item may be in. |
+
+**The safe choice for `false_failures` is the number that you expect in the whole search.** Both
+allowances count for each item, but most first-round pools share an item, so two false failures
+usually count against the same one. Take the first example with both allowances 1, and fail two of
+its good first-round pools. Of the 276 pairs, 211 are refused and 4 blame a good item. With
+`false_failures: 2` they all come out right, for one or two more tests.
 
 ```stet
 import lab/pools { Allowances, Limits, PoolResult, Screening }
@@ -136,7 +142,14 @@ search above, with every result right:
 | 0 | 1 | 63 | 3.1 |
 | 1 | 0 | 93 | 5.5 |
 | 1 | 1 | 95 | 5.5 |
+| 1 | 2 | 96 | 5.5 |
+| 1 | 5 | 99 | 6.2 |
+| 1 | 10 | 120 | 10.8 |
 | 2 | 2 | 133 | 7.6 |
+
+A larger `false_failures` costs little at first, since a faulty item fails several times anyway.
+Beyond that, each one adds a round, and a test for each fault. It also leaves fewer refusals to warn
+you if there are more false passes than you allowed.
 
 ## Blank controls
 A blank is a test with nothing in it, which fails only if something is contaminated. Ask for 0 to 100
@@ -198,6 +211,8 @@ Test the blanks like any other pool, and hand back their results with the rest.
   whose members are all cleared, in rising order.
 - If your tests stay within the allowances, as tests that never err do, the results are accepted. No
   item that's really faulty is cleared, no good one is blamed, and no true result is overruled. †
+- If no blank fails, and the whole search has at most `false_passes` false passes and
+  `false_failures` false failures, your tests are within the allowances. †
 - Blanks that passed change no verdict, nor whether the results are refused. †
 
 **Refusals and contradictions**

@@ -6,7 +6,8 @@ pub data PoolResult<Item: Key + Copy + Owned> { members: List<Item>, outcome: Ou
 
 pub type Allowance = Int where it >= 0
 
-// How often the tests may be wrong. Both count for each item, and not for the whole search.
+// How often the tests may be wrong. Both count for each item, but most first-round pools share an
+// item, so the safe choice is the number of errors that's expected in the whole search.
 pub data Allowances {
   // The most passed pools that any one faulty item may be in.
   false_passes: Allowance = 0,

@@ -3,6 +3,7 @@
 import pools {
   Allowance, Allowances, Contradiction, Limits, PoolResult, Report, ResultsError, Screening,
 }
+import ./helpers { refusal_message }
 
 // Each letter is an item.
 fn screening_of(items: Str, false_passes: Allowance, false_failures: Allowance) -> Screening<Char> {
@@ -141,6 +142,25 @@ test "a refusal also lists the contradictions that are within the allowances" {
     contradicts(1, [0]),
     contradicts(3, [2]),
   ])
+}
+
+test "a refusal's message says which contradictions are within the allowances" {
+  (false_failures, note) = each((0, ""), (1, " (within the allowances)"))
+  screening = screening_of("ABCD", 0, false_failures)
+  results = [passed("ABCD"), failed("A"), failed("B"), failed("C"), failed("C")]
+  expect refusal_message(screening, results)
+    == "result 1 failed, but its members all passed in results [0]{note}; "
+      + "result 2 failed, but its members all passed in results [0]{note}; "
+      + "result 3 failed, but its members all passed in results [0]; "
+      + "result 4 failed, but its members all passed in results [0]"
+}
+
+test "a report's contradictions have no such note" {
+  screening = screening_of("ABCD", false_passes: 0, false_failures: 1)
+  report = screening.interpret([passed("ABCD"), failed("A"), failed("B")])
+  expect report.cleared == screening.items
+  expect "{report.contradictions[0]}"
+    == "result 1 failed, but its members all passed in results [0]"
 }
 
 test "an allowance is any whole number from 0 up, and 0 if it's left out" {

@@ -1,11 +1,19 @@
 // Finds the results that can't all be right.
 
-import ./evidence { PoolResult, clears, is_contradicted, is_latest_pass }
+import ./evidence {
+  Allowances, PoolResult, causes_refusal, clears, is_contradicted, is_latest_pass,
+}
 import ./tally { Tallies, are_passes_in }
 
 // A pool that failed, and pools that passed and between them hold all of its members. At least one
 // of these results is wrong. They're given by their positions in the caller's list, from 0.
-pub data Contradiction { failed: Size, passed: List<Size> }
+pub data Contradiction {
+  failed: Size,
+  passed: List<Size>,
+
+  // Whether it's beyond the allowances, and so a reason for a refusal. It's never true in a report.
+  is_cause: Bool = false,
+}
 
 Contradiction is Shown {
   fn text(self) -> Text {
@@ -56,6 +64,17 @@ pub spec fn are_all_contradictions<Item: Key + Copy + Owned>(
     and every at, pool in results {
       is_contradicted(results, pool) == any each in found { each.failed == at }
     }
+}
+
+pub spec fn are_causes_marked<Item: Key + Copy + Owned>(
+  results: [PoolResult<Item>],
+  allowances: Allowances,
+  found: [Contradiction],
+) -> Bool {
+  every each in found {
+    each.failed < results.size
+      and each.is_cause == causes_refusal(results, allowances, results[each.failed])
+  }
 }
 
 // Returns a contradiction for each failed pool whose members have each been in a pool that passed.

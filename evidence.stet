@@ -139,6 +139,18 @@ pub spec fn is_impossible<Item: Key + Copy + Owned>(
   }
 }
 
+// Whether the pool is a false failure that's empty, or has a member that's in too many of them.
+pub spec fn causes_refusal<Item: Key + Copy + Owned>(
+  results: [PoolResult<Item>],
+  allowances: Allowances,
+  pool: PoolResult<Item>,
+) -> Bool {
+  is_false_failure(results, allowances, pool)
+    and (pool.members.is_empty() or any member in pool.members {
+      times_failed_falsely(results, allowances, member) > allowances.false_failures
+    })
+}
+
 // If no failure may be false, then one that is makes the results impossible.
 pub proof fn no_failure_is_false<Item: Key + Copy + Owned>(
   results: [PoolResult<Item>],

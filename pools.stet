@@ -6,7 +6,7 @@ pub module
 must not panic
 
 import random { Rng }
-import ./contradictions { are_all_contradictions }
+import ./contradictions { are_all_contradictions, are_causes_marked }
 import ./decode { Verdicts, are_all_overruled }
 import ./design
 import ./evidence { is_cleared, is_convicted, is_first_unknown, is_impossible, names_only }
@@ -225,10 +225,17 @@ pub fn Screening.interpret(self, results: [PoolResult<Item>]) -> Report<Item> fa
   }
 
   claim if are_all_known and fails {
-    fails :contradictions(found) and are_all_contradictions(results, found)
+    fails :contradictions(found)
+      and are_all_contradictions(results, found)
+      and are_causes_marked(results, @allowances, found)
+      and any each in found { each.is_cause }
   }
 
   claim if succeeds { are_all_contradictions(results, result.contradictions) }
+  claim if succeeds {
+    every each in result.contradictions { not each.is_cause }
+  }
+
   claim if succeeds { are_all_overruled(results, @allowances, result.overruled) }
   claim if succeeds {
     result.cleared == @items.filter(item => is_cleared(results, @allowances, item))

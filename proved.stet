@@ -7,8 +7,8 @@ must not panic
 import random { Rng }
 import ./decode { Verdicts }
 import ./evidence {
-  accuses, is_cleared, is_convicted, is_false_failure, is_impossible, is_overruled, is_unresolved,
-  names_only, no_failure_is_false, times_accused, times_failed_falsely, times_passed,
+  accuses, causes_refusal, is_cleared, is_convicted, is_false_failure, is_impossible, is_overruled,
+  is_unresolved, names_only, no_failure_is_false, times_accused, times_failed_falsely, times_passed,
 }
 import ./pools { Allowances, PoolResult, Report, ResultsError, Screening }
 import ./progress {
@@ -189,6 +189,28 @@ pub fn exact_reports_list_no_errors(
   report = screening.interpret(results)
 
   report.contradictions.is_empty() and report.overruled.is_empty()
+}
+
+// A refusal's causes are all that stands in the way: without their failed results, the rest would
+// be accepted.
+pub fn the_causes_explain_a_refusal(screening: Screening<Text>, results: [PoolResult<Text>]) {
+  spec allowances = screening.allowances
+
+  proved require names_only(results, screening.items)
+
+  claim succeeds
+
+  _ = screening.interpret(results) catch :contradictions(found) {
+    var rest = List<PoolResult<Text>>()
+    for at, pool in results {
+      invariant rest
+        == results[..at].filter(earlier => not causes_refusal(results, allowances, earlier))
+
+      if not found.any(each => each.is_cause and each.failed == at) { rest.push(pool) }
+    }
+
+    _ = screening.interpret(rest)
+  }
 }
 
 // Every item gets exactly one verdict.

@@ -23,6 +23,10 @@ fn contradicts(at: Size, passes: [Size]) -> Contradiction {
   Contradiction { failed: at, passed: passes }
 }
 
+fn cause(at: Size, passes: [Size]) -> Contradiction {
+  Contradiction { failed: at, passed: passes, is_cause: true }
+}
+
 test "an item is cleared by more passes than may be false, and a repeated member counts once" {
   screening = screening_of("ABC", false_passes: 1, false_failures: 0)
   results = [passed("ABB"), passed("AC")]
@@ -90,7 +94,8 @@ test "false failures are counted for each item, and not for the whole search" {
   }
 
   all_three: List<Contradiction> = [contradicts(1, [0]), contradicts(2, [0]), contradicts(3, [0])]
-  expect screening.interpret(results + [failed("BC")]) fails ResultsError.contradictions(all_three)
+  causes = all_three.map(each_one => Contradiction { ..each_one, is_cause: true })
+  expect screening.interpret(results + [failed("BC")]) fails ResultsError.contradictions(causes)
   lenient = screening_of("ABCD", false_passes: 0, false_failures: 2)
   expect lenient.interpret(results + [failed("BC")]) == Report<Char> {
     cleared: screening.items,
@@ -124,14 +129,14 @@ test "an item whose results disagree is retested, until they're beyond the allow
 
   too_many = results[..] + [failed("A"), passed("A")]
   expect screening.interpret(too_many) fails ResultsError.contradictions([
-    contradicts(0, [3]),
-    contradicts(2, [3]),
+    cause(0, [3]),
+    cause(2, [3]),
   ])
 }
 
 test "no allowance excuses an empty pool that failed, or an unknown item" {
   screening = screening_of("AB", false_passes: 5, false_failures: 5)
-  expect screening.interpret([failed("")]) fails ResultsError.contradictions([contradicts(0, [])])
+  expect screening.interpret([failed("")]) fails ResultsError.contradictions([cause(0, [])])
   expect screening.interpret([failed(""), passed("AZ")]) fails :unknown_item(1, 1)
 }
 
@@ -140,7 +145,57 @@ test "a refusal also lists the contradictions that are within the allowances" {
   results = [passed("AB"), failed("B"), passed("A"), failed("A")]
   expect screening.interpret(results) fails ResultsError.contradictions([
     contradicts(1, [0]),
-    contradicts(3, [2]),
+    cause(3, [2]),
+  ])
+}
+
+test "the causes are the false failures of an item that has too many" {
+  results = [passed("ABCD"), failed("A"), failed("B"), failed("C"), failed("C")]
+  expect screening_of("ABCD", 0, 1).interpret(results) fails ResultsError.contradictions([
+    contradicts(1, [0]),
+    contradicts(2, [0]),
+    cause(3, [0]),
+    cause(4, [0]),
+  ])
+
+  all_four: List<Contradiction> = [cause(1, [0]), cause(2, [0]), cause(3, [0]), cause(4, [0])]
+  expect screening_of("ABCD", 0, 0).interpret(results) fails ResultsError.contradictions(all_four)
+}
+
+test "a failure with a member that isn't cleared is no cause" {
+  screening = screening_of("ABCD", false_passes: 1, false_failures: 1)
+  results = [
+    passed("AB"),
+    passed("A"),
+    failed("A"),
+    failed("A"),
+    failed("B"),
+    failed("B"),
+    failed("AB"),
+  ]
+  expect screening.interpret(results) fails ResultsError.contradictions([
+    cause(2, [1]),
+    cause(3, [1]),
+    contradicts(4, [0]),
+    contradicts(5, [0]),
+    contradicts(6, [0, 1]),
+  ])
+}
+
+test "one shared member makes a cause, a repeated one doesn't, and a failed blank always is one" {
+  results = [passed("ABC"), failed("AB"), failed("BC"), passed("D"), failed("DD"), failed("")]
+  expect screening_of("ABCD", 0, 1).interpret(results) fails ResultsError.contradictions([
+    cause(1, [0]),
+    cause(2, [0]),
+    contradicts(4, [3]),
+    cause(5, []),
+  ])
+
+  expect screening_of("ABCD", 5, 5).interpret(results) fails ResultsError.contradictions([
+    contradicts(1, [0]),
+    contradicts(2, [0]),
+    contradicts(4, [3]),
+    cause(5, []),
   ])
 }
 

@@ -122,7 +122,7 @@ test "a blank that failed is refused, whatever the allowances" {
   screening = screening_of("ABCD", 2, Allowances { false_passes: allowed, false_failures: allowed })
   results = [passed("AB"), failed("CD"), passed(""), failed("")]
   expect screening.interpret(results) fails ResultsError.contradictions([
-    Contradiction { failed: 3, passed: [] },
+    Contradiction { failed: 3, passed: [], is_cause: true },
   ])
 }
 
@@ -130,7 +130,7 @@ test "a failed blank's message points at its whole round" {
   screening = screening_of("ABCD", blanks: each(0, 1))
   results = [passed("AB"), failed("CD"), passed(""), failed("C"), failed("D"), failed("")]
   expect screening.interpret(results) fails ResultsError.contradictions([
-    Contradiction { failed: 5, passed: [] },
+    Contradiction { failed: 5, passed: [], is_cause: true },
   ])
 
   expect refusal_message(screening, results)

@@ -4,22 +4,22 @@ import ./helpers { failed, passed, screening_of }
 test "a failed pool whose members are all cleared is reported, with the passes that cleared them" {
   results = [passed([2, 3]), failed([0, 1, 2]), passed([4]), passed([0, 1]), failed([5])]
   expect screening_of(6).interpret(results) fails ResultsError.contradictions([
-    Contradiction { failed: 1, passed: [0, 3] },
+    Contradiction { failed: 1, passed: [0, 3], is_cause: true },
   ])
 }
 
 test "every contradiction is reported, and names only the latest pass for each member" {
   results = [failed([0]), passed([0, 1]), failed([1]), passed([1])]
   expect screening_of(2).interpret(results) fails ResultsError.contradictions([
-    Contradiction { failed: 0, passed: [1] },
-    Contradiction { failed: 2, passed: [3] },
+    Contradiction { failed: 0, passed: [1], is_cause: true },
+    Contradiction { failed: 2, passed: [3], is_cause: true },
   ])
 }
 
 test "an empty pool can pass, as a blank control does, but can't fail" {
   expect screening_of(1).interpret([passed([])]).unresolved == [0]
   expect screening_of(1).interpret([failed([])]) fails ResultsError.contradictions([
-    Contradiction { failed: 0, passed: [] },
+    Contradiction { failed: 0, passed: [], is_cause: true },
   ])
 }
 
@@ -39,8 +39,8 @@ test "more faults than were expected is no contradiction" {
 
 test "contradictions read as sentences" {
   error = ResultsError.contradictions([
-    Contradiction { failed: 1, passed: [0, 3] },
-    Contradiction { failed: 4, passed: [] },
+    Contradiction { failed: 1, passed: [0, 3], is_cause: true },
+    Contradiction { failed: 4, passed: [], is_cause: true },
   ])
 
   expect "{error}"

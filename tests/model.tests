@@ -13,8 +13,26 @@ type Mask = Int where 0 <= it < 32
 fn has(mask: Int, item: Int) -> Bool { ((mask >> item) & 1) == 1 }
 fn items_in(mask: Int) -> List<Int> { numbers(item_count).filter(item => has(mask, item)) }
 
+// Whether a failed pool is a cause, in README.md's words.
+fn is_cause(pool: Mask, tests: [(Mask, Bool)], allowances: Allowances) -> Bool {
+  cleared = numbers(item_count).filter(item => {
+    tests.count(((other, has_failed)) => not has_failed and has(other, item))
+      > allowances.false_passes
+  })
+
+  false_failures = tests.filter(((other, has_failed)) => {
+    has_failed and items_in(other).all(item => cleared.has(item))
+  })
+
+  is_too_many = items_in(pool).any(item => {
+    false_failures.count(((other, _)) => has(other, item)) > allowances.false_failures
+  })
+
+  pool == 0 or (false_failures.has((pool, true)) and is_too_many)
+}
+
 // Goes back through the passes, and names each one that clears a member that no later one did.
-fn contradictions_in(tests: [(Mask, Bool)]) -> List<Contradiction> {
+fn contradictions_in(tests: [(Mask, Bool)], allowances: Allowances) -> List<Contradiction> {
   var found = List<Contradiction>()
   for at, (pool, has_failed) in tests {
     var uncleared: Int = pool, passes = List<Size>()
@@ -25,7 +43,13 @@ fn contradictions_in(tests: [(Mask, Bool)]) -> List<Contradiction> {
       }
     }
 
-    if has_failed and uncleared == 0 { found.push(Contradiction { failed: at, passed: passes }) }
+    if has_failed and uncleared == 0 {
+      found.push(Contradiction {
+        failed: at,
+        passed: passes,
+        is_cause: is_cause(pool, tests, allowances),
+      })
+    }
   }
 
   found
@@ -45,7 +69,8 @@ fn compare_with_model(tests: [(Mask, Bool)]) {
   results = results_of(tests)
   screening = screening_of(item_count)
   if possible.is_empty() {
-    expect screening.interpret(results) fails ResultsError.contradictions(contradictions_in(tests))
+    found = contradictions_in(tests, Allowances {})
+    expect screening.interpret(results) fails ResultsError.contradictions(found)
     return
   }
 
@@ -92,8 +117,10 @@ fn compare_allowing(allowances: Allowances, tests: [(Mask, Bool)]) -> Bool {
   possible = numbers(32).filter(faults => could_give(faults, tests, allowances))
   screening = Screening<Int>.new(numbers(item_count), 1, roomy, allowances)
   results = results_of(tests)
+  found = contradictions_in(tests, allowances)
+  expect found.any(each_one => each_one.is_cause) == possible.is_empty()
   if possible.is_empty() {
-    expect screening.interpret(results) fails ResultsError.contradictions(contradictions_in(tests))
+    expect screening.interpret(results) fails ResultsError.contradictions(found)
     return false
   }
 
@@ -113,7 +140,7 @@ fn compare_allowing(allowances: Allowances, tests: [(Mask, Bool)]) -> Bool {
   expect report.cleared == cleared and report.faulty == faulty
   expect report.unresolved
     == screening.items.filter(item => not cleared.has(item) and not faulty.has(item))
-  expect report.contradictions == contradictions_in(tests)
+  expect report.contradictions == found
 
   overruled = numbers(tests.size).filter(at => {
     members = results[at].members
@@ -141,4 +168,13 @@ test "with allowances, the report is the model's, and every verdict is certain" 
       tests.push((pool, ((pool & faults) != 0) != rng.chance(0.2)))
     }
   }
+}
+
+// The test above stops at the first refusal, so this one has results that are further beyond it.
+test "with allowances, any results get the model's report, or its refusal and causes" (seed: u32) {
+  var rng = random.new(seed)
+  allowances = Allowances { false_passes: rng.below(3), false_failures: rng.below(3) }
+  var tests = List<(Mask, Bool)>()
+  for _ in 0..rng.below(30) { tests.push((rng.below(32) & rng.below(32), rng.chance(0.5))) }
+  _ = compare_allowing(allowances, tests)
 }

@@ -1,7 +1,10 @@
 # Notes
 
 ## Open questions about the spec
-None.
+- May a pattern that lists all of a contradiction's fields stop building? Programs that read a
+  refusal are to keep building, and they do, except where one matches `Contradiction { failed,
+  passed }`, which now needs a `..` or `is_cause`. Two refusals with the same positions can now read
+  differently, so a refusal has to hold more, and a field with a default breaks the least.
 
 ## Rules that must always hold
 1. In the first round, every item enters exactly the number of distinct pools that I asked for.
@@ -21,6 +24,8 @@ None.
 9. Every round that I'm given to test ends with exactly the blanks that I asked for, and has no other
    empty pool.
 10. Blanks that passed never change a verdict.
+11. A refusal for contradictions has at least one cause, and a report has none.
+12. Without their causes' failed results, refused results would be accepted.
 
 ## Other rules that a user would notice
 - A setup with several problems is refused for its first repeated item, or else for being too large.
@@ -40,6 +45,10 @@ None.
   they aren't cleared yet.
 - Results are refused if some item is in more failed pools whose members are all cleared than the
   false failures allowed, or if an empty pool failed. A refusal has no verdicts.
+- A contradiction is a cause if its failed pool is empty, or if all its members are cleared and one
+  of them is in too many such failed pools. One that I build myself isn't a cause unless I say so.
+- Only a refusal's whole message says "(within the allowances)". A contradiction that's printed by
+  itself reads the same whether or not it's a cause.
 - A result is overruled if it passed with a faulty member, or failed with all its members cleared.
   The report gives their positions in rising order.
 - Later rounds use no random numbers, so the same results give the same next round.

@@ -63,11 +63,12 @@ a `Size`. Check a number from outside with `Positive.of(n)`, `Allowance.of(n)`, 
 - **First-round pools can have the same members.** They do when each holds one item, or all of
   them. With `expected_faults: 0` and room for every item in a pool, they're all the same pool.
 - **You keep the results.** Leave out a pool that was spilled, or add tests of your own.
-- **A contradiction** gives the positions in your list of a failed pool, and of passed pools that
-  cover all its members. With no allowances, any contradiction is a refusal.
-- **A refusal** lists every contradiction. Test those pools again, replace or remove the wrong
-  results, and call `interpret` again. There are no verdicts until then. If a
-  [blank](#blank-controls) failed, look at its whole round.
+- **A contradiction** gives the positions in your list of a `failed` pool, and of `passed` pools that
+  cover all its members. With no allowances, any contradiction causes a refusal.
+- **A refusal** lists every contradiction, and `is_cause` is true of those that caused it. Retest the
+  causes' failed pools first, and the passes named with one only if it fails again. Then replace or
+  remove the wrong results, and call `interpret` again. There are no verdicts until then. If a
+  [blank](#blank-controls) failed, look at its whole round instead.
 - **With no allowances, tests are taken at their word.** A wrong result that contradicts no other
   can't be noticed, and can give a wrong verdict. So can a fault that only shows when two items are
   together.
@@ -127,7 +128,9 @@ fn main() {
   order: each passed pool with a faulty member, and each failed pool whose members are all cleared.
   Use them to check on your equipment.
 - **Results are refused** only if some item is in more failed pools whose members are all cleared
-  than `false_failures`, or an empty pool failed.
+  than `false_failures`, or an empty pool failed. Those failed pools are the refusal's causes. Its
+  other contradictions needn't be retested, and its message ends each of them with "(within the
+  allowances)".
 - **Errors beyond the allowances can still go unnoticed.** If you allow one false pass and a faulty
   item passes twice, it's cleared, and there may be no contradiction to warn you. Retests don't help
   with a fault that your test misses every time.
@@ -222,6 +225,11 @@ Test the blanks like any other pool, and hand back their results with the rest.
 - Results that no set of faults could give within the allowances are refused. †
 - A `:contradictions` refusal and a report both list every contradiction once. Each names the latest
   pass for each member of its failed pool, and no other pass.
+- A contradiction is marked as a cause exactly when its failed pool is empty, or has only cleared
+  members, one of which is in more such failed pools than `false_failures`. A `:contradictions`
+  refusal has at least one cause, and a report has none.
+- Without their causes' failed results, refused results would be accepted, if they name only your
+  items. †
 
 **Whole searches**
 - Following the rounds comes to an end, with any limits and from any results about your items.
@@ -255,8 +263,10 @@ Test the blanks like any other pool, and hand back their results with the rest.
 - That a blank that passed doesn't change the next round.
 - That later pools are as large as they may be, that the items that need the smallest pools come
   first, and that the last in that order wait. These are compared with a slow model.
-- That a search still finds every fault if you leave pools out or add tests of your own, and that it
-  goes on once you've mended a refusal. These are tried with no allowances or blanks.
+- That a search still finds every fault if you leave pools out or add tests of your own. This is
+  tried with no allowances or blanks.
+- That true retests, in the order given above, mend a result in each refusal, so that the search
+  goes on.
 - That reordering results, or repeating or reordering their members, doesn't change the next round.
   With no allowances, nor does repeating a result.
 - The errors' wording, and that contradictions and their passes are listed in the results' order.

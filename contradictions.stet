@@ -1,7 +1,8 @@
 // Finds the results that can't all be right.
 
+import ./decode
 import ./evidence {
-  Allowances, PoolResult, causes_refusal, clears, is_contradicted, is_latest_pass,
+  Allowances, PoolResult, causes_refusal, clears, is_contradicted, is_impossible, is_latest_pass,
 }
 import ./tally { Tallies, are_passes_in }
 
@@ -123,4 +124,28 @@ fn passes_covering<Item: Key + Copy + Owned>(
   var covering = Set<Size>()
   for member in members { covering.add((try passes.get(member)).latest) }
   covering.keys().sorted()
+}
+
+internal fn mark_causes<Item: Key + Copy + Owned>(
+  edit found: List<Contradiction>,
+  results: [PoolResult<Item>],
+  passes: Tallies<Item>,
+  allowances: Allowances,
+) {
+  proved require are_passes_in(passes, results), are_all_contradictions(results, found)
+
+  claim are_all_contradictions(results, found)
+  claim are_causes_marked(results, allowances, found)
+  claim (any each in found { each.is_cause }) == is_impossible(results, allowances)
+
+  if found.is_empty() { return }
+
+  // With no allowances, one contradiction is too many, so they needn't be counted.
+  if allowances == Allowances {} {
+    for edit each in found { each.is_cause = true }
+    return
+  }
+
+  causes = decode.causes(results, passes, allowances)
+  for edit each in found { each.is_cause = causes.has(each.failed) }
 }

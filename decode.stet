@@ -2,7 +2,7 @@
 // the allowances, and never on the expected number of faults.
 
 import ./evidence {
-  Allowances, PoolResult, accuses, is_cleared, is_convicted, is_false_failure, is_impossible,
+  Allowances, PoolResult, accuses, causes_refusal, is_cleared, is_convicted, is_false_failure,
   is_overruled, times_accused,
 }
 import ./tally { Tallies, add_result, are_passes_in, count_for }
@@ -105,41 +105,51 @@ fn sole_uncleared<Item: Key + Copy + Owned>(
   if is_alone { suspect } else { none }
 }
 
-// Too many false passes can't be seen directly. They clear a faulty item, whose failures then look
-// false.
-internal fn exceeds_allowances<Item: Key + Copy + Owned>(
+// Returns the positions of the failures that are beyond the allowances. Too many false passes can't
+// be seen directly. They clear a faulty item, whose failures then look false.
+internal fn causes<Item: Key + Copy + Owned>(
   results: [PoolResult<Item>],
   passes: Tallies<Item>,
   allowances: Allowances,
-) -> Bool {
+) -> Set<Size> {
   proved require are_passes_in(passes, results)
 
-  claim result == is_impossible(results, allowances)
+  claim every at, pool in results { result.has(at) == causes_refusal(results, allowances, pool) }
 
-  var false_failures = Tallies<Item>()
+  var false_failures = Set<Size>(), tallies = Tallies<Item>()
   for at, pool in results {
-    invariant every _, tally in false_failures { tally.latest < at }
+    invariant every earlier in false_failures { earlier < at }
+    invariant every earlier in 0..at {
+      false_failures.has(earlier) == is_false_failure(results, allowances, results[earlier])
+    }
+
+    invariant every _, tally in tallies { tally.latest < at }
     invariant every item: Item {
-      count_for(false_failures, item) == results[..at].count(
+      count_for(tallies, item) == results[..at].count(
         earlier => is_false_failure(results, allowances, earlier) and earlier.members.has(item)
       )
     }
 
-    invariant every item: Item { count_for(false_failures, item) <= allowances.false_failures }
-    invariant every earlier in results[..at] {
-      earlier.outcome is :passed or not earlier.members.is_empty()
-    }
-
     if pool.outcome is :failed
         and pool.members.all(member => has_passed_enough(passes, allowances, member)) {
-      add_result(edit false_failures, pool.members, at)
-      most = allowances.false_failures
-      is_one_too_many = pool.members.any(member => count_for(false_failures, member) > most)
-      if is_one_too_many or pool.members.is_empty() { return true }
+      false_failures.add(at)
+      add_result(edit tallies, pool.members, at)
     }
   }
 
-  false
+  var positions = Set<Size>()
+  for at, pool in results {
+    invariant every earlier in positions { earlier < at }
+    invariant every earlier in 0..at {
+      positions.has(earlier) == causes_refusal(results, allowances, results[earlier])
+    }
+
+    if not false_failures.has(at) { continue }
+    is_too_many = pool.members.any(member => count_for(tallies, member) > allowances.false_failures)
+    if is_too_many or pool.members.is_empty() { positions.add(at) }
+  }
+
+  positions
 }
 
 // Returns the positions of the results that the verdicts show to be wrong.

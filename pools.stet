@@ -33,7 +33,8 @@ pub data Report<Item: Key + Copy + Owned> {
   // ending with the blanks. It's empty exactly when nothing is unresolved.
   next_round: List<List<Item>>,
 
-  // The same list as a refusal would give. These ones are within the allowances.
+  // The same list as a refusal would give. These ones are within the allowances, so none is a
+  // cause.
   contradictions: List<Contradiction> = [],
 
   // The positions of the results that the verdicts show to be wrong, in rising order: each passed
@@ -63,7 +64,7 @@ pub type ResultsError =
   // Guessing what a stranger is could blame the wrong item, as when a name is misspelled.
   | unknown_item(position: Size, member: Size)
   // Tests that err more than they're allowed can't be trusted, so there are no verdicts until the
-  // results are put right.
+  // results are put right. This lists every contradiction, and at least one of them is a cause.
   | contradictions(List<Contradiction>)
 
 ResultsError is Shown {
@@ -71,7 +72,9 @@ ResultsError is Shown {
     match self {
       :unknown_item(position, member) =>
         "member {member} of result {position} isn't one of the items"
-      :contradictions(found) => found.map(contradiction => "{contradiction}").join("; ")
+      :contradictions(found) => found
+        .map(each => if each.is_cause { "{each}" } else { "{each} (within the allowances)" })
+        .join("; ")
     }
   }
 }
@@ -267,18 +270,9 @@ pub fn Screening.interpret(self, results: [PoolResult<Item>]) -> Report<Item> fa
 
   refuse_unknown_items(@items, results)
   passes = tally.passes_in(results)
-  found = contradictions.find(results, passes)
-  if not found.is_empty() {
-    // With no allowances, one contradiction is too many, so they needn't be counted.
-    is_exact = @allowances == Allowances {}
-    proof if is_exact and not is_impossible(results, @allowances) {
-      evidence.no_failure_is_false(results, @allowances)
-    }
-
-    if is_exact or decode.exceeds_allowances(results, passes, @allowances) {
-      fail :contradictions(found)
-    }
-  }
+  var found = contradictions.find(results, passes)
+  contradictions.mark_causes(edit found, results, passes, @allowances)
+  if found.any(each => each.is_cause) { fail :contradictions(found) }
 
   verdicts = decode.verdicts(@items, results, passes, @allowances)
   var next_round =

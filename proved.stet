@@ -72,7 +72,7 @@ proof fn true_results_stay_within(
 }
 
 // It's always safe to allow for the errors of the whole search, however the pools overlap.
-proof fn allowing_for_every_error_is_enough(
+pub proof fn allowing_for_every_error_is_enough(
   results: [PoolResult<Text>],
   allowances: Allowances,
   faults: [Text],
@@ -209,7 +209,32 @@ pub fn the_causes_explain_a_refusal(screening: Screening<Text>, results: [PoolRe
       if not found.any(each => each.is_cause and each.failed == at) { rest.push(pool) }
     }
 
+    proof the_rest_are_possible(results, rest, allowances)
     _ = screening.interpret(rest)
+  }
+}
+
+proof fn the_rest_are_possible(
+  results: [PoolResult<Text>],
+  rest: [PoolResult<Text>],
+  allowances: Allowances,
+) {
+  require rest == results.filter(pool => not causes_refusal(results, allowances, pool))
+
+  claim not is_impossible(rest, allowances)
+
+  // Only failures are taken out, so the same items are cleared.
+  prove every item: Text { times_passed(rest, item) == times_passed(results, item) }
+
+  // No item gains a false failure, and one that had too many loses them all.
+  prove every item: Text {
+    times_failed_falsely(rest, allowances, item) <= times_failed_falsely(results, allowances, item)
+  }
+
+  prove every item: Text {
+    if times_failed_falsely(results, allowances, item) > allowances.false_failures {
+      times_failed_falsely(rest, allowances, item) == 0
+    }
   }
 }
 

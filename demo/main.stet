@@ -36,6 +36,8 @@ fn main() {
   // Suppose that someone now reports a failure for two wells that were cleared.
   results.push(PoolResult { members: ["well-001", "well-002"], outcome: :failed })
   _ = screening.interpret(results) catch :contradictions(found) {
-    for contradiction in found { Console.print("Check again: {contradiction}") }
+    for contradiction in found {
+      if contradiction.is_cause { Console.print("Check again: {contradiction}") }
+    }
   }
 }

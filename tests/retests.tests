@@ -199,6 +199,71 @@ test "a tester who answers at random gets an end or a refusal, within the limits
   }
 }
 
+fn true_result(pool: [Int], faults: [Int]) -> PoolResult<Int> {
+  if pool.any(item => faults.has(item)) { failed(pool) } else { passed(pool) }
+}
+
+test "README.md's first search goes on once just its refusal's two causes are mended" {
+  screening = thousand_items(one_of_each)
+  var rng = random.new(1), results = List<PoolResult<Int>>(), refusals = 0
+  var round = screening.first_round(edit rng)
+  while not round.is_empty() {
+    for pool in round {
+      is_wrong = results.size == 0 or results.size == 10
+      results.push(if is_wrong { failed(pool) } else { true_result(pool, example_faults) })
+    }
+
+    _ = screening.interpret(results) catch :contradictions(found) {
+      refusals += 1
+      causes = found.filter(each_one => each_one.is_cause).map(cause => cause.failed)
+      expect results.size == 91 and causes == [0, 10]
+      for at in causes { results[at] = passed(results[at].members) }
+    }
+
+    round = screening.interpret(results).next_round
+  }
+
+  expect refusals == 1 and screening.interpret(results).faulty == example_faults
+}
+
+// Returns whether the retest changed the result.
+fn retest(edit results: List<PoolResult<Int>>, at: Size, faults: [Int]) -> Bool {
+  again = true_result(results[at].members, faults)
+  replace(edit results[at], again) != again
+}
+
+test "retesting as README.md says mends a result in each refusal, so a search ends" (seed: u32) {
+  var rng = random.new(seed)
+  screening = any_screening(edit rng)
+  faults = rng.sample(screening.items, rng.below(8))
+  var results = List<PoolResult<Int>>(), round = screening.first_round(edit rng)
+  loop {
+    for pool in take round {
+      has_failed = pool.any(item => faults.has(item)) != rng.chance(0.3)
+      results.push(if has_failed { failed(pool) } else { passed(pool) })
+    }
+
+    round = []
+    report = screening.interpret(results) catch :contradictions(found) {
+      var mended = 0
+      for cause in found.filter(each_one => each_one.is_cause) {
+        if retest(edit results, cause.failed, faults) {
+          mended += 1
+          continue
+        }
+
+        for at in cause.passed { mended += Int(retest(edit results, at, faults)) }
+      }
+
+      expect mended >= 1
+      continue
+    }
+
+    if report.unresolved.is_empty() { return }
+    round = report.next_round
+  }
+}
+
 test "errors beyond the allowances can go unnoticed" {
   screening =
     Screening<Int>.new([0], 1, Limits { pools_per_item: 1, max_pool_size: 1 }, one_of_each)

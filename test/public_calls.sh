@@ -1,0 +1,36 @@
+#!/bin/sh
+# Checks the calls that a program that imports this package can reach.
+set -eu
+
+package=$PWD
+work=$(mktemp -d)
+trap 'rm -rf "$work"' EXIT
+
+stet new "$work/app" tool empty
+cd "$work/app"
+stet add "$package" lab/pools
+
+# Builds a program that prints this expression, with pools_per_item read from its argument.
+build() {
+  cat > src/main.stet <<STET
+import lab/pools { Limits }
+
+fn main() {
+  [argument] = Env.args() else { return }
+  pools_per_item = pools.Positive.of(argument.to_int() else return) else return
+  limits = Limits { pools_per_item, max_pool_size: 10 }
+  Console.print("{$1}")
+}
+STET
+  stet build src/main.stet --dev -o program
+}
+
+huge=$((1 << 55))
+
+build 'pools.Screening<Int>.new([1, 2, 3, 4], 1, limits).items'
+test "$(./program 1)" = "[1, 2, 3, 4]"
+./program $huge 2>&1 | grep 'too large'
+
+for call in 'limits.fewest_pools(4)' 'limits.first_pool_count(4, 1)'; do
+  if build "$call"; then ./program $huge; fi
+done

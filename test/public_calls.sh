@@ -10,6 +10,15 @@ stet new "$work/app" tool empty
 cd "$work/app"
 stet add "$package" lab/pools
 
+# Exporting a type exports its pub methods, whichever module they're in. `must not panic` covers
+# them all, but leaves a `require` to the caller, so none may have one.
+stet doc lab/pools -v > doc.txt
+if grep -E '^[^/]* require ' doc.txt; then exit 1; fi
+
+# And an importer should reach just the calls in README.md's table.
+sed -n 's/^| pub [a-z ]*fn \([A-Za-z_.]*\).*/\1/p' doc.txt > reachable.txt
+printf 'Screening.%s\n' new first_round interpret | diff - reachable.txt
+
 # Builds a program that prints this expression, with pools_per_item read from its argument.
 build() {
   cat > src/main.stet <<STET

@@ -26,6 +26,7 @@
 10. Blanks that passed never change a verdict.
 11. A refusal for contradictions has at least one cause, and a report has none.
 12. Without their causes' failed results, refused results would be accepted.
+13. No call that my program can reach panics, short of running out of memory or stack.
 
 ## Other rules that a user would notice
 - A setup with several problems is refused for its first repeated item, or else for being too large.

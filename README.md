@@ -186,7 +186,8 @@ Test the blanks like any other pool, and hand back their results with the rest.
   unresolved the next round has none.
 
 ## What's proved
-`Screening.new`, `first_round` and `interpret` never panic, short of running out of memory.
+`Screening.new`, `first_round` and `interpret` never panic, short of running out of memory or stack.
+Nor does printing an error or a contradiction.
 
 **The setup**
 - A setup is refused only if it repeats an item, is too large, or can't fit in `max_pools` with its
@@ -270,6 +271,7 @@ Test the blanks like any other pool, and hand back their results with the rest.
 - That reordering results, or repeating or reordering their members, doesn't change the next round.
   With no allowances, nor does repeating a result.
 - The errors' wording, and that contradictions and their passes are listed in the results' order.
+- That `Screening.new`, `first_round` and `interpret` are the only calls that the package offers.
 - That a program that imports the package can be released. This is tried with the examples above,
   and with nine types of item.
 - A search of a million items with 5,000 faults, which takes a few seconds, with both allowances 0

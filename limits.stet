@@ -1,4 +1,5 @@
-// The caller's limits, and the number of first-round pools that they lead to.
+// The caller's limits, and the number of first-round pools that they lead to. Importers get
+// each `pub` method of Limits along with the type, so those that run are `internal`.
 
 pub type Positive = Int where it >= 1
 
@@ -30,13 +31,13 @@ pub spec fn Limits.fit_first_round(self, item_count: Int, blanks: Int) -> Bool {
 }
 
 // Whether the pools' members can be counted at all. It doesn't say that there's memory for them.
-pub fn Limits.can_count(self, item_count: Size) -> Bool {
+internal fn Limits.can_count(self, item_count: Size) -> Bool {
   claim result == (item_count * @pools_per_item <= 1 << 56)
 
   item_count.checked_mul(@pools_per_item) is some(places) and Size.of(places) is not none
 }
 
-pub fn Limits.fewest_pools(self, item_count: Size) -> Size {
+internal fn Limits.fewest_pools(self, item_count: Size) -> Size {
   require @can_count(item_count)
 
   claim @have_room(item_count, result) and not @have_room(item_count, result - 1)
@@ -49,7 +50,7 @@ pub fn Limits.fewest_pools(self, item_count: Size) -> Size {
 // Aims for half a fault in each pool, so that about 60% of them pass. Larger pools mostly fail and
 // clear little, and smaller ones cost more tests than they save in later rounds. The count
 // doesn't include the blanks, but leaves room for them.
-pub fn Limits.first_pool_count(
+internal fn Limits.first_pool_count(
   self,
   item_count: Size,
   expected_faults: Size,

@@ -63,3 +63,29 @@ out/main
 # may fail. So no guard may rest on a claim, and this program, which has none, should prove none.
 (cd "$package" && stet check -v pools.stet) > check.txt 2>&1
 if grep 'counted:' check.txt || grep -E 'Proved +[0-9]+ claim' release.txt; then exit 1; fi
+
+# Comparing an item whose type contains itself may run out of stack. So a program with such items is
+# released only if it allows that.
+release_with_bundles() {
+  cat > src/main.stet <<STET
+$1
+
+import lab/pools { Limits, PoolResult, Screening }
+
+type Plugin = single(Text) | bundle(List<Plugin>)
+
+fn main() -> u8 {
+  bundle: Plugin = :bundle([:single("git"), :single("diff")])
+  limits = Limits { pools_per_item: 1, max_pool_size: 10 }
+  screening = Screening<Plugin>.new([:single("git"), bundle], 1, limits)
+  report = screening.interpret([PoolResult { members: [bundle], outcome: :failed }])
+  if report.faulty is [:bundle(_)] { 0 } else { 1 }
+}
+STET
+  stet release > release.txt 2>&1
+}
+
+if release_with_bundles 'must not panic'; then exit 1; fi
+grep 'deps/lab.pools' release.txt | grep 'may run out of stack'
+release_with_bundles 'must only panic explicitly' || { cat release.txt; exit 1; }
+out/main

@@ -17,7 +17,8 @@
    refused, and otherwise of none.
 6. Apart from its blanks, the next round spends tests only on unresolved items. Whatever my tests
    say, following the rounds ends, with nothing unresolved or with a refusal.
-7. My program can be released with this package, and doesn't have to prove anything for my items.
+7. My program can be released with this package, and doesn't have to prove anything for my items. The
+   limit is that if it says `must not panic`, my items' type can't contain itself.
 8. If my tests stay within the allowances, the results are accepted, no verdict is wrong, no true
    result is overruled, and following the rounds finds exactly the faulty items. An empty pool that
    failed is within no allowances.

@@ -37,8 +37,9 @@ fn main() {
 ```
 
 An item can be an integer, a Text or any other value that can be a Map's key and holds no borrow. So
-it can't be a float or a Str. demo/main.stet is a longer example, which also handles a
-contradiction.
+it can't be a float or a Str. If your program says `must not panic`, its type also can't
+[contain itself](#items-that-contain-themselves). demo/main.stet is a longer example, which also
+handles a contradiction.
 
 | Call | What it does |
 |-|-|
@@ -185,6 +186,34 @@ Test the blanks like any other pool, and hand back their results with the rest.
 - **Blanks alone don't make a round.** With no items the first round has no pools, and with nothing
   unresolved the next round has none.
 
+## Items that contain themselves
+A program that says `must not panic` can't be released if its items' type contains itself, as when a
+plugin may be a bundle of plugins. Comparing or hashing one may run out of stack, which is so of any
+such key in Stet. To keep that promise, search the items' positions in your list, or their names:
+
+```stet
+must not panic
+
+import lab/pools { Limits, PoolResult, Screening }
+
+type Plugin = single(Text) | bundle(List<Plugin>)
+
+fn main() {
+  plugins: List<Plugin> = [:single("spell"), :bundle([:single("git"), :single("diff")])]
+  positions = List.filled_by(plugins.size, position => position)
+  limits = Limits { pools_per_item: 1, max_pool_size: 10 }
+  screening = Screening<Int>.new(positions, expected_faults: 1, limits: limits)
+
+  report = screening.interpret([PoolResult { members: [1], outcome: :failed }])
+  for position, plugin in plugins {
+    if report.faulty.has(position) { Console.print("{position}: {plugin.name}") }  // 1: bundle
+  }
+}
+```
+
+Or keep the plugins as the items, and say `must only panic explicitly`, which allows running out of
+stack.
+
 ## What's proved
 `Screening.new`, `first_round` and `interpret` never panic, short of running out of memory or stack.
 Nor does printing an error or a contradiction.
@@ -273,6 +302,6 @@ Nor does printing an error or a contradiction.
 - The errors' wording, and that contradictions and their passes are listed in the results' order.
 - That `Screening.new`, `first_round` and `interpret` are the only calls that the package offers.
 - That a program that imports the package can be released. This is tried with the examples above,
-  and with nine types of item.
+  with nine types of item, and under `must only panic explicitly` with one that contains itself.
 - A search of a million items with 5,000 faults, which takes a few seconds, with both allowances 0
   or both 1, and with 100 blanks.

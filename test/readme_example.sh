@@ -22,3 +22,4 @@ check_example() {
 check_example 1 "[7, 207, 407, 607, 807]"
 check_example 2 "[7, 207, 407, 607, 807] [12]"
 check_example 3 "[2, 2, 0, 0]"
+check_example 4 "1: bundle"

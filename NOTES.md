@@ -1,10 +1,11 @@
 # Notes
 
 ## Open questions about the spec
-- May a pattern that lists all of a contradiction's fields stop building? Programs that read a
-  refusal are to keep building, and they do, except where one matches `Contradiction { failed,
-  passed }`, which now needs a `..` or `is_cause`. Two refusals with the same positions can now read
-  differently, so a refusal has to hold more, and a field with a default breaks the least.
+- May a pattern that lists all of a contradiction's fields stop building? The ticket for causes says
+  that programs that read a refusal still build. They do, except that the pattern
+  `Contradiction { failed, passed }`, as in an `expect … fails`, needs a `..` or `is_cause`. Two
+  refusals with the same positions can read differently, so a refusal has to hold more than those,
+  and a field with a default breaks the least.
 
 ## Rules that must always hold
 1. In the first round, every item enters exactly the number of distinct pools that I asked for.

@@ -84,10 +84,10 @@ number from 0 up, and is 0 if you leave it out.
 | `false_failures` | The most failed pools with no faulty member that any one item may be in. |
 
 **The safe choice for `false_failures` is the number that you expect in the whole search.** Both
-allowances count for each item, but most first-round pools share an item, so two false failures
-usually count against the same one. Take the first example with both allowances 1, and fail two of
-its good first-round pools. Of the 276 pairs, 211 are refused and 4 blame a good item. With
-`false_failures: 2` they all come out right, for one or two more tests.
+allowances count for each item, but with limits like the first example's, most first-round pools
+share an item, so two false failures usually count against the same one. Give that example both
+allowances 1, and fail two of its good first-round pools. Of the 276 pairs, 211 are refused and 4
+blame a good item. With `false_failures: 2` they all come out right, for one or two more tests.
 
 ```stet
 import lab/pools { Allowances, Limits, PoolResult, Screening }
@@ -130,8 +130,7 @@ fn main() {
   Use them to check on your equipment.
 - **Results are refused** only if some item is in more failed pools whose members are all cleared
   than `false_failures`, or an empty pool failed. Those failed pools are the refusal's causes. Its
-  other contradictions needn't be retested, and its message ends each of them with "(within the
-  allowances)".
+  message ends each of the other contradictions with "(within the allowances)".
 - **Errors beyond the allowances can still go unnoticed.** If you allow one false pass and a faulty
   item passes twice, it's cleared, and there may be no contradiction to warn you. Retests don't help
   with a fault that your test misses every time.

@@ -1,6 +1,5 @@
 import random
-
-fn numbers(count: Size) -> List<Int> { List.filled_by(count, number => number) }
+import ./tests/helpers { numbers }
 
 test "every small design is balanced, with each item in the right number of distinct pools" {
   var rng = random.new(1)

@@ -1,4 +1,4 @@
-const roomy = Limits { pools_per_item: 4, max_pool_size: 1000 }
+import ./tests/helpers { roomy }
 
 test "a pool is sized to hold half a fault" {
   expect roomy.first_pool_count(1000, 5) == 40

@@ -1,31 +1,26 @@
 import random
 import ./pools { Limits }
+import ./tests/helpers { numbers, screening_of }
 
-fn screening_of(
-  count: Size,
-  limits: Limits,
-  allowances: Allowances = Allowances {},
-) -> Screening<Text> {
-  Screening<Text>.new(List.filled_by(count, number => "{number}"), 1, limits, allowances)
-}
+fn names(count: Size) -> List<Text> { numbers(count).map(number => "{number}") }
 
 test "the search that's proved finds the faults" {
   var rng = random.new(1)
-  screening =
-    screening_of(40, Limits { pools_per_item: 2, max_pool_size: 20, max_pools: each(none, 4) })
+  limits = Limits { pools_per_item: 2, max_pool_size: 20, max_pools: each(none, 4) }
+  screening = screening_of(names(40), limits: limits)
   expect a_search_finds_every_fault(screening, ["31", "7"], edit rng) is some(report)
     and report.faulty == ["7", "31"]
 }
 
 test "the proved limit on rounds is reached" {
   // Pools of 8, 4, 2 and 1 all fail.
-  screening = screening_of(16, Limits { pools_per_item: 1, max_pool_size: 8 })
+  screening = screening_of(names(16), limits: Limits { pools_per_item: 1, max_pool_size: 8 })
   search = follow_rounds(screening, [], screening.items, [])
   expect search.rounds == 4 and search.added.count(pool => pool.members.has("0")) == 4
 }
 
 test "a mistake leads to a wrong verdict or a contradiction, but still to an end" {
-  screening = screening_of(4, Limits { pools_per_item: 1, max_pool_size: 2 })
+  screening = screening_of(names(4), limits: Limits { pools_per_item: 1, max_pool_size: 2 })
   expect follow_rounds(screening, [], ["0"], [0]).report is some(report)
     and report.cleared == screening.items
   expect follow_rounds(screening, [], [], [0]).report is none
@@ -33,8 +28,8 @@ test "a mistake leads to a wrong verdict or a contradiction, but still to an end
 
 test "the proved limit is reached with allowances too, and is higher by their sum" {
   // Item 0 passes twice by mistake, and then fails in pools of 2, 1, 1, 1 and 1.
-  allowances = Allowances { false_passes: 2, false_failures: 3 }
-  screening = screening_of(4, Limits { pools_per_item: 1, max_pool_size: 2 }, allowances)
+  limits = Limits { pools_per_item: 1, max_pool_size: 2 }
+  screening = screening_of(names(4), false_passes: 2, false_failures: 3, limits: limits)
   search = follow_rounds(screening, [], screening.items, [0, 4])
   expect search.rounds == 7 and search.added.count(pool => pool.members.has("0")) == 7
   expect search.report is some(report)

@@ -1,41 +1,20 @@
 // Blanks are the empty pools that end each round.
 
 import pools {
-  Allowances, Blanks, Contradiction, Limits, PoolResult, Report, ResultsError, Screening,
-  SetupError,
+  Blanks, Contradiction, Limits, PoolResult, Report, ResultsError, Screening, SetupError,
 }
 import random
-import ./helpers { numbers, refusal_message }
-
-const one_pool_each = Limits { pools_per_item: 1, max_pool_size: 10 }
-
-// Each letter is an item.
-fn screening_of(
-  items: Str,
-  blanks: Blanks,
-  allowances: Allowances = Allowances {},
-) -> Screening<Char> {
-  Screening<Char>.new(items.char_list(), 1, one_pool_each, allowances, blanks)
+import ./helpers {
+  first_round_of, numbers, one_pool_each, refusal_message, result_of, screening_of,
 }
-
-fn passed(members: Str) -> PoolResult<Char> {
-  PoolResult { members: members.char_list(), outcome: :passed }
-}
-
-fn failed(members: Str) -> PoolResult<Char> {
-  PoolResult { members: members.char_list(), outcome: :failed }
-}
-
-fn first_round_of<Item: Key + Copy + Owned>(screening: Screening<Item>) -> List<List<Item>> {
-  var rng = random.new(1)
-  screening.first_round(edit rng)
-}
+import ./letters { failed, letters, passed }
 
 test "the first round ends with the blanks, and is otherwise the same" {
-  without = first_round_of(screening_of("ABCD", blanks: 0))
+  without = first_round_of(screening_of(letters("ABCD"), blanks: 0))
   expect without.map(pool => pool.size) == [2, 2]
   blanks = each(1, 2, 100)
-  expect first_round_of(screening_of("ABCD", blanks)) == without + List.filled(blanks, List<Char>())
+  expect first_round_of(screening_of(letters("ABCD"), blanks: blanks))
+    == without + List.filled(blanks, List<Char>())
 }
 
 test "the blanks are a whole number from 0 to 100, and 0 if they're left out" {
@@ -97,7 +76,7 @@ test "a round that the blanks make too large to count is refused" {
 }
 
 test "a later round ends with the blanks, until nothing is unresolved" {
-  screening = screening_of("ABCD", blanks: 2)
+  screening = screening_of(letters("ABCD"), blanks: 2)
   first = [passed("AB"), failed("CD"), passed(""), passed("")]
   expect screening.interpret(first) == Report<Char> {
     cleared: ['A', 'B'],
@@ -111,7 +90,7 @@ test "a later round ends with the blanks, until nothing is unresolved" {
 }
 
 test "the blanks' results may be left out" {
-  screening = screening_of("ABCD", blanks: 2)
+  screening = screening_of(letters("ABCD"), blanks: 2)
   report = screening.interpret([passed("AB"), failed("CD")])
   expect report == screening.interpret([passed("AB"), failed("CD"), passed(""), passed("")])
   expect report.next_round == [['C'], ['D'], [], []]
@@ -119,7 +98,8 @@ test "the blanks' results may be left out" {
 
 test "a blank that failed is refused, whatever the allowances" {
   allowed = each(0, 5)
-  screening = screening_of("ABCD", 2, Allowances { false_passes: allowed, false_failures: allowed })
+  screening =
+    screening_of(letters("ABCD"), false_passes: allowed, false_failures: allowed, blanks: 2)
   results = [passed("AB"), failed("CD"), passed(""), failed("")]
   expect screening.interpret(results) fails ResultsError.contradictions([
     Contradiction { failed: 3, passed: [], is_cause: true },
@@ -127,7 +107,7 @@ test "a blank that failed is refused, whatever the allowances" {
 }
 
 test "a failed blank's message points at its whole round" {
-  screening = screening_of("ABCD", blanks: each(0, 1))
+  screening = screening_of(letters("ABCD"), blanks: each(0, 1))
   results = [passed("AB"), failed("CD"), passed(""), failed("C"), failed("D"), failed("")]
   expect screening.interpret(results) fails ResultsError.contradictions([
     Contradiction { failed: 5, passed: [], is_cause: true },
@@ -144,7 +124,7 @@ test "with no items there's no next round either" {
 }
 
 test "a blank's result takes up a position" {
-  screening = screening_of("AB", 1, Allowances { false_failures: 1 })
+  screening = screening_of(letters("AB"), false_failures: 1, blanks: 1)
   first = [passed("A"), failed("AB"), passed("")]
   expect screening.interpret(first)
     == Report<Char> { cleared: ['A'], faulty: [], unresolved: ['B'], next_round: [['B'], []] }
@@ -161,7 +141,7 @@ test "a blank's result takes up a position" {
 
 test "if a later round is full, items wait and the blanks don't" {
   limits = Limits { ..one_pool_each, max_pools: 3 }
-  screening = Screening<Char>.new("ABCD".char_list(), 1, limits, blanks: 2)
+  screening = screening_of(letters("ABCD"), blanks: 2, limits: limits)
   expect screening.interpret([passed("AB"), failed("CD")]).next_round == [['C'], [], []]
 }
 
@@ -188,12 +168,16 @@ test "a blank adds one pool to each round of README.md's first search" {
 
 test "just the empty pools that failed are said to put their round in doubt" (seed: u32) {
   var rng = random.new(seed)
-  allowances = Allowances { false_passes: rng.below(3), false_failures: rng.below(3) }
-  screening = screening_of("ABC", rng.below(3), allowances)
+  screening = screening_of(
+    letters("ABC"),
+    false_passes: rng.below(3),
+    false_failures: rng.below(3),
+    blanks: rng.below(3),
+  )
   var results: List<PoolResult<Char>> = [failed("")]
   for _ in 0..rng.below(12) {
     members = rng.sample(screening.items, rng.below(3))
-    results.push(PoolResult { members, outcome: if rng.chance(0.5) { :failed } else { :passed } })
+    results.push(result_of(members, has_failed: rng.chance(0.5)))
   }
 
   rng.shuffle(edit results)

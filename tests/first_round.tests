@@ -1,6 +1,6 @@
 import pools { Limits, Screening, SetupError }
 import random
-import ./helpers { numbers, roomy }
+import ./helpers { first_round_of, numbers, roomy }
 
 test "a first round keeps to any limits that can be met, and the others are refused" {
   item_count = each(0, 1, 2, 7, 12)
@@ -29,8 +29,7 @@ test "a first round keeps to any limits that can be met, and the others are refu
 }
 
 fn first_round_from(seed: Int) -> List<List<Int>> {
-  var rng = random.new(seed)
-  Screening<Int>.new(numbers(1000), 5, roomy).first_round(edit rng)
+  first_round_of(Screening<Int>.new(numbers(1000), 5, roomy), seed)
 }
 
 test "the caller's random numbers decide the pools, and the order of their members" {

@@ -3,7 +3,7 @@
 
 import pools { Limits, PoolResult, Screening }
 import random { Rng }
-import ./helpers { failed, numbers, passed }
+import ./helpers { failed, numbers, passed, true_result }
 
 const item_count = 40
 
@@ -14,10 +14,6 @@ fn any_screening(edit rng: Rng) -> Screening<Int> {
   max_pools = if rng.chance(0.5) { none } else { some(fewest + rng.below(3)) }
   limits = Limits { pools_per_item, max_pool_size, max_pools }
   Screening<Int>.new(numbers(item_count), rng.below(6), limits)
-}
-
-fn true_result(pool: [Int], faults: [Int]) -> PoolResult<Int> {
-  if pool.any(item => faults.has(item)) { failed(pool) } else { passed(pool) }
 }
 
 test "a search with spilled pools and extra tests still finds every fault" (seed: u32) {

@@ -67,7 +67,7 @@ fn compare_with_model(tests: [(Mask, Bool)]) {
   })
 
   results = results_of(tests)
-  screening = screening_of(item_count)
+  screening = screening_of(numbers(item_count))
   if possible.is_empty() {
     found = contradictions_in(tests, Allowances {})
     expect screening.interpret(results) fails ResultsError.contradictions(found)

@@ -2,7 +2,7 @@
 
 import pools { Allowances, Limits, PoolResult, Report, Screening }
 import random { Rng }
-import ./helpers { failed, numbers, passed }
+import ./helpers { failed, numbers, passed, true_result }
 
 const one_of_each = Allowances { false_passes: 1, false_failures: 1 }
 
@@ -197,10 +197,6 @@ test "a tester who answers at random gets an end or a refusal, within the limits
   ) catch :contradictions(found) {
     expect not found.is_empty()
   }
-}
-
-fn true_result(pool: [Int], faults: [Int]) -> PoolResult<Int> {
-  if pool.any(item => faults.has(item)) { failed(pool) } else { passed(pool) }
 }
 
 test "README.md's first search goes on once just its refusal's two causes are mended" {

@@ -1,24 +1,16 @@
 // Whole searches that depart from the plan in the ways that README.md allows. The claims about
 // whole searches don't cover these.
 
-import pools { Limits, PoolResult, Screening }
-import random { Rng }
-import ./helpers { failed, numbers, passed, true_result }
+import pools { PoolResult }
+import random
+import ./generated { any_screening }
+import ./helpers { failed, passed, true_result }
 
 const item_count = 40
 
-fn any_screening(edit rng: Rng) -> Screening<Int> {
-  pools_per_item = rng.between(1, 3)
-  max_pool_size = rng.between(1, item_count)
-  fewest = (item_count * pools_per_item).ceil_div(max_pool_size)
-  max_pools = if rng.chance(0.5) { none } else { some(fewest + rng.below(3)) }
-  limits = Limits { pools_per_item, max_pool_size, max_pools }
-  Screening<Int>.new(numbers(item_count), rng.below(6), limits)
-}
-
 test "a search with spilled pools and extra tests still finds every fault" (seed: u32) {
   var rng = random.new(seed)
-  screening = any_screening(edit rng)
+  screening = any_screening(edit rng, item_count)
   faults = rng.sample(screening.items, rng.below(10)).sorted()
   var results = List<PoolResult<Int>>(), round = screening.first_round(edit rng)
   var later_tests = Map<Int, Int>()
@@ -45,7 +37,7 @@ test "a search with spilled pools and extra tests still finds every fault" (seed
 
 test "testing a contradiction's pools again mends a result, and the search goes on" (seed: u32) {
   var rng = random.new(seed)
-  screening = any_screening(edit rng)
+  screening = any_screening(edit rng, item_count)
   faults = rng.sample(screening.items, rng.below(10)).sorted()
 
   // These two can't both be right, so every run has a contradiction to mend.

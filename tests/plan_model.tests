@@ -1,9 +1,10 @@
 // Compares the next round with a slow model. The claims say how large a pool may be, and this also
 // fixes how large it is, which items come first and which wait.
 
-import pools { Allowances, Limits, PoolResult, Report, Screening }
-import random { Rng }
-import ./helpers { failed, numbers, passed }
+import pools { PoolResult, Report, Screening }
+import random
+import ./generated { any_screening, any_true_results }
+import ./helpers { passed }
 
 const item_count = 24
 
@@ -51,34 +52,11 @@ fn model_cap(
   (smallest / 2).clamp(1, screening.limits.max_pool_size)
 }
 
-// The pools are drawn with replacement, so many of them list a member twice.
-fn true_results(edit rng: Rng) -> List<PoolResult<Int>> {
-  faults = rng.sample(numbers(item_count), rng.below(5))
-  List.filled_by(rng.below(8), _ => {
-    size = if rng.chance(0.3) { rng.below(3) } else { rng.below(20) }
-    members = List.filled_by(size, _ => rng.below(item_count))
-    if members.any(member => faults.has(member)) { failed(members) } else { passed(members) }
-  })
-}
-
-fn any_screening(edit rng: Rng, allowances: Allowances = Allowances {}) -> Screening<Int> {
-  max_pool_size = 2 + rng.below(14)
-  blanks = if rng.chance(0.5) { 0 } else { rng.between(1, 4) }
-  max_pools = if rng.chance(0.5) {
-    none
-  } else {
-    some(item_count.ceil_div(max_pool_size) + blanks + rng.below(3))
-  }
-
-  limits = Limits { pools_per_item: 1, max_pool_size, max_pools }
-  Screening<Int>.new(numbers(item_count), rng.below(4), limits, allowances, blanks)
-}
-
 test "the next round is the model's" (seed: u32) {
   var rng = random.new(seed)
   for _ in 0..20 {
-    screening = any_screening(edit rng)
-    results = true_results(edit rng)
+    screening = any_screening(edit rng, item_count, most_blanks: 4)
+    results = any_true_results(edit rng, screening.items)
     report = screening.interpret(results)
     expect report.next_round == model_round(screening, results, report)
   }
@@ -89,8 +67,8 @@ test "with no allowances, repeating or reordering results or their members chang
 ) {
   var rng = random.new(seed)
   for _ in 0..20 {
-    screening = any_screening(edit rng)
-    results = true_results(edit rng)
+    screening = any_screening(edit rng, item_count, most_blanks: 4)
+    results = any_true_results(edit rng, screening.items)
     var jumbled = results + results
     rng.shuffle(edit jumbled)
     for edit pool in jumbled {
@@ -107,11 +85,11 @@ test "with allowances, the next round is the model's, in whatever order the resu
 ) {
   var rng = random.new(seed)
   for _ in 0..20 {
-    allowances = Allowances { false_passes: rng.below(3), false_failures: rng.below(3) }
-    screening = any_screening(edit rng, allowances)
+    screening = any_screening(edit rng, item_count, most_errors: 2, most_blanks: 4)
 
     // Some results are repeated, so that there are verdicts. They're then mixed with wrong ones.
-    var results = true_results(edit rng).flat_map(pool => List.filled(rng.between(1, 3), pool))
+    var results = any_true_results(edit rng, screening.items)
+      .flat_map(pool => List.filled(rng.between(1, 3), pool))
     for edit pool in results {
       if rng.chance(0.1) {
         pool.outcome = if pool.outcome is :passed { :failed } else { :passed }
@@ -140,11 +118,11 @@ test "with allowances, the next round is the model's, in whatever order the resu
 test "blanks that passed change no verdict and no plan, wherever they come" (seed: u32) {
   var rng = random.new(seed)
   for _ in 0..20 {
-    allowances = Allowances { false_passes: rng.below(2), false_failures: rng.below(2) }
-    screening = any_screening(edit rng, allowances)
+    screening = any_screening(edit rng, item_count, most_errors: 1, most_blanks: 4)
 
     // The second lot is of other faults, so it may contradict the first.
-    var results = true_results(edit rng) + true_results(edit rng)
+    var results =
+      any_true_results(edit rng, screening.items) + any_true_results(edit rng, screening.items)
     results.retain(pool => not pool.members.is_empty())
     var with_blanks = copy results
     for _ in 0..rng.between(1, 5) {

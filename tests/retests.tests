@@ -1,7 +1,8 @@
 // Whole searches with allowances, in which the tester may be wrong.
 
 import pools { Allowances, Limits, PoolResult, Report, Screening }
-import random { Rng }
+import random
+import ./generated { any_screening }
 import ./helpers { failed, numbers, passed, true_result }
 
 const one_of_each = Allowances { false_passes: 1, false_failures: 1 }
@@ -145,20 +146,9 @@ test "a few more false failures are cheap to allow for, and many aren't" {
   expect (mean - 2) * 100 <= tests <= (mean + 2) * 100
 }
 
-fn any_screening(edit rng: Rng) -> Screening<Int> {
-  pools_per_item = rng.between(1, 3)
-  max_pool_size = rng.between(1, 24)
-  blanks = if rng.chance(0.5) { 0 } else { rng.between(1, 3) }
-  fewest = (24 * pools_per_item).ceil_div(max_pool_size) + blanks
-  max_pools = if rng.chance(0.5) { none } else { some(fewest + rng.below(3)) }
-  limits = Limits { pools_per_item, max_pool_size, max_pools }
-  allowances = Allowances { false_passes: rng.below(4), false_failures: rng.below(4) }
-  Screening<Int>.new(numbers(24), rng.below(4), limits, allowances, blanks)
-}
-
 test "a tester who errs as often as is allowed still finds exactly the faults" (seed: u32) {
   var rng = random.new(seed)
-  screening = any_screening(edit rng)
+  screening = any_screening(edit rng, item_count: 24, most_errors: 3, most_blanks: 4)
   faults = rng.sample(screening.items, rng.below(8)).sorted()
   eagerness = if rng.chance(0.5) { 1.0 } else { 0.3 }
   var errors = List.filled(screening.items.size, 0)
@@ -187,7 +177,7 @@ test "a tester who errs as often as is allowed still finds exactly the faults" (
 
 test "a tester who answers at random gets an end or a refusal, within the limits" (seed: u32) {
   var rng = random.new(seed)
-  screening = any_screening(edit rng)
+  screening = any_screening(edit rng, item_count: 24, most_errors: 3, most_blanks: 4)
   failure_rate = rng.float()
   _ = search(
     screening,
@@ -230,7 +220,7 @@ fn retest(edit results: List<PoolResult<Int>>, at: Size, faults: [Int]) -> Bool 
 
 test "retesting as README.md says mends a result in each refusal, so a search ends" (seed: u32) {
   var rng = random.new(seed)
-  screening = any_screening(edit rng)
+  screening = any_screening(edit rng, item_count: 24, most_errors: 3, most_blanks: 4)
   faults = rng.sample(screening.items, rng.below(8))
   var results = List<PoolResult<Int>>(), round = screening.first_round(edit rng)
   loop {

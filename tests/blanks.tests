@@ -5,9 +5,11 @@ import pools {
 }
 import random
 import ./helpers {
-  first_round_of, numbers, one_pool_each, refusal_message, result_of, screening_of,
+  example_faults, first_round_of, numbers, one_pool_each, refusal_message, result_of, screening_of,
+  thousand_items,
 }
 import ./letters { failed, letters, passed }
+import ./tester { search }
 
 test "the first round ends with the blanks, and is otherwise the same" {
   without = first_round_of(screening_of(letters("ABCD"), blanks: 0))
@@ -147,23 +149,8 @@ test "if a later round is full, items wait and the blanks don't" {
 
 test "a blank adds one pool to each round of README.md's first search" {
   (blanks, sizes) = each((0, [40, 13, 6]), (1, [41, 14, 7]))
-  limits = Limits { pools_per_item: 4, max_pool_size: 100 }
-  screening = Screening<Int>.new(numbers(1000), 5, limits, blanks: blanks)
-  var round = first_round_of(screening), results = List<PoolResult<Int>>()
-  for size in sizes {
-    expect round.size == size
-    expect round.count(pool => pool.is_empty()) == blanks
-    expect round.last_items(blanks).all(pool => pool.is_empty())
-    for pool in round {
-      has_fault = pool.any(part => part % 200 == 7)
-      results.push(PoolResult { members: pool, outcome: if has_fault { :failed } else { :passed } })
-    }
-
-    round = screening.interpret(results).next_round
-  }
-
-  expect round.is_empty()
-  expect screening.interpret(results).faulty == [7, 207, 407, 607, 807]
+  done = search(thousand_items(blanks: blanks), example_faults)
+  expect done.rounds == sizes and done.report.faulty == example_faults
 }
 
 test "just the empty pools that failed are said to put their round in doubt" (seed: u32) {

@@ -5,6 +5,7 @@ import random
 
 pub const one_pool_each = Limits { pools_per_item: 1, max_pool_size: 10 }
 pub const roomy = Limits { pools_per_item: 4, max_pool_size: 1000 }
+pub const one_of_each = Allowances { false_passes: 1, false_failures: 1 }
 
 pub fn numbers(count: Size) -> List<Int> { List.filled_by(count, number => number) }
 
@@ -18,6 +19,17 @@ pub fn screening_of<Item: Key + Copy + Owned>(
 ) -> Screening<Item> {
   Screening<Item>.new(items, 1, limits, Allowances { false_passes, false_failures }, blanks)
 }
+
+// The setup of README.md's first example, whose seed is 1.
+pub fn thousand_items(
+  allowances: Allowances = Allowances {},
+  blanks: Blanks = 0,
+) -> Screening<Int> {
+  limits = Limits { pools_per_item: 4, max_pool_size: 100 }
+  Screening<Int>.new(numbers(1000), 5, limits, allowances, blanks)
+}
+
+pub const example_faults: List<Int> = [7, 207, 407, 607, 807]
 
 pub fn first_round_of<Item: Key + Copy + Owned>(
   screening: Screening<Item>,

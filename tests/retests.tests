@@ -3,67 +3,14 @@
 import pools { Allowances, Limits, PoolResult, Report, Screening }
 import random
 import ./generated { any_screening }
-import ./helpers { failed, numbers, passed, true_result }
-
-const one_of_each = Allowances { false_passes: 1, false_failures: 1 }
-
-// The faulty items of README.md's examples, whose seed is 1.
-const example_faults: List<Int> = [7, 207, 407, 607, 807]
-
-fn thousand_items(allowances: Allowances) -> Screening<Int> {
-  Screening<Int>.new(numbers(1000), 5, Limits { pools_per_item: 4, max_pool_size: 100 }, allowances)
+import ./helpers {
+  example_faults, failed, first_round_of, numbers, one_of_each, passed, thousand_items, true_result,
 }
-
-// `wrong` has the positions of the results that the tester got wrong.
-data Search { report: Report<Int>, tests: Int, wrong: List<Size> }
-
-// `errs` is given each result's position, its pool and whether that should fail. Every round is
-// checked against the limits and for its blanks, and so is the length of the search.
-fn search(
-  screening: Screening<Int>,
-  faults: [Int],
-  seed: Int,
-  errs: fn(Int, [Int], Bool) -> Bool,
-) -> Search {
-  limits = screening.limits
-  var most_tests = 1 + screening.allowances.false_passes + screening.allowances.false_failures
-  var size: Int = limits.max_pool_size
-  while size > 1 {
-    size /= 2
-    most_tests += 1
-  }
-
-  var rng = random.new(seed), results = List<PoolResult<Int>>(), wrong = List<Size>()
-  var round = screening.first_round(edit rng), later_rounds = 0, later_tests = Map<Int, Int>()
-  loop {
-    drawn = round.size - screening.blanks
-    expect drawn >= 1
-    expect round[..drawn].all(pool => 1 <= pool.size <= limits.max_pool_size)
-    expect round[drawn..].all(pool => pool.is_empty())
-    if limits.max_pools is some(most) { expect round.size <= most }
-    for pool in round {
-      has_fault = pool.any(item => faults.has(item))
-      is_wrong = errs(results.size, pool, has_fault)
-      if is_wrong { wrong.push(results.size) }
-      results.push(if has_fault != is_wrong { failed(pool) } else { passed(pool) })
-    }
-
-    report = screening.interpret(results)
-    expect report.next_round.is_empty() == report.unresolved.is_empty()
-    if report.next_round.is_empty() { return Search { report, tests: results.size, wrong } }
-    round = report.next_round
-    later_rounds += 1
-    for item in round.flat_map(pool => copy pool) { later_tests.increment(item) }
-    expect later_tests.all((_, count) => count <= most_tests)
-    if limits.max_pools is none { expect later_rounds <= most_tests }
-  }
-}
+import ./tester { search }
 
 test "the allowances don't change the first round" {
   allowances = Allowances { false_passes: each(0, 1, 9), false_failures: each(0, 1, 9) }
-  var rng = random.new(1), same = random.new(1)
-  expect thousand_items(allowances).first_round(edit rng)
-    == thousand_items(Allowances {}).first_round(edit same)
+  expect first_round_of(thousand_items(allowances)) == first_round_of(thousand_items())
 }
 
 test "any one wrong result, in any round, is overruled, and the five faults are found" {
@@ -72,7 +19,7 @@ test "any one wrong result, in any round, is overruled, and the five faults are 
   screening = thousand_items(one_of_each)
   var rng = random.new(-seed)
   faults = rng.sample(screening.items, 5).sorted()
-  for mistake in 0..search(screening, faults, seed, (_, _, _) => false).tests {
+  for mistake in 0..search(screening, faults, seed).results.size {
     report = search(screening, faults, seed, (at, _, _) => at == mistake).report
     expect report.faulty == faults and report.cleared.size == 995
     expect report.overruled == [mistake]
@@ -87,10 +34,10 @@ test "retests are pooled, so they cost less than searching twice" {
   var rng = random.new(0), tests = 0
   for seed in 1..=200 {
     faults = rng.sample(screening.items, 5).sorted()
-    done = search(screening, faults, seed, (_, _, _) => false)
+    done = search(screening, faults, seed)
     expect done.report.faulty == faults and done.report.cleared.size == 995
     expect done.report.contradictions.is_empty() and done.report.overruled.is_empty()
-    tests += done.tests
+    tests += done.results.size
   }
 
   expect tests <= most * 200
@@ -98,12 +45,8 @@ test "retests are pooled, so they cost less than searching twice" {
 
 // Fails two of the good first-round pools in README.md's first search.
 fn failing_falsely(allowances: Allowances, first: Int, second: Int) -> Report<Int> {
-  search(
-    thousand_items(allowances),
-    example_faults,
-    1,
-    (at, _, _) => at == first or at == second,
-  ).report
+  screening = thousand_items(allowances)
+  search(screening, example_faults, errs: (at, _, _) => at == first or at == second).report
 }
 
 test "two false failures can blame a good item, unless both are allowed for" {
@@ -116,8 +59,8 @@ test "most first-round pools share an item, so most pairs of false failures need
   set_time_limit(120s)
   (false_failures, outcomes) = each((1, (61, 4, 211)), (2, (276, 0, 0)))
   allowances = Allowances { false_passes: 1, false_failures }
-  var rng = random.new(1), right = 0, wrong = 0, refused = 0
-  round = thousand_items(allowances).first_round(edit rng)
+  var right = 0, wrong = 0, refused = 0
+  round = first_round_of(thousand_items(allowances))
   good = numbers(round.size).filter(at => not round[at].any(item => example_faults.has(item)))
   for index, second in good {
     for first in good[..index] {
@@ -140,7 +83,7 @@ test "a few more false failures are cheap to allow for, and many aren't" {
   screening = thousand_items(Allowances { false_passes: 1, false_failures })
   var rng = random.new(0), tests = 0
   for seed in 1..=100 {
-    tests += search(screening, rng.sample(screening.items, 5), seed, (_, _, _) => false).tests
+    tests += search(screening, rng.sample(screening.items, 5), seed).results.size
   }
 
   expect (mean - 2) * 100 <= tests <= (mean + 2) * 100
@@ -253,6 +196,6 @@ test "retesting as README.md says mends a result in each refusal, so a search en
 test "errors beyond the allowances can go unnoticed" {
   screening =
     Screening<Int>.new([0], 1, Limits { pools_per_item: 1, max_pool_size: 1 }, one_of_each)
-  report = search(screening, [0], 1, (_, _, _) => true).report
+  report = search(screening, [0], errs: (_, _, _) => true).report
   expect report.cleared == [0] and report.contradictions.is_empty() and report.overruled.is_empty()
 }

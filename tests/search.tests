@@ -1,29 +1,9 @@
 // Whole searches, in which a simulated tester runs each round that the package plans.
 
-import pools { Limits, PoolResult, Report, Screening }
+import pools { Limits, Screening }
 import random
-import ./helpers { failed, numbers, passed, roomy }
-
-data Search { report: Report<Int>, tests: Int, rounds: Int }
-
-fn search(screening: Screening<Int>, faults: [Int], seed: Int) -> Search {
-  faulty = Set.of(faults)
-  var rng = random.new(seed), results = List<PoolResult<Int>>(), rounds = 0
-  var round = screening.first_round(edit rng)
-  loop {
-    rounds += 1
-    for pool in round {
-      results.push(if pool.any(item => faulty.has(item)) { failed(pool) } else { passed(pool) })
-    }
-
-    report = screening.interpret(results)
-    expect report.faulty.all(item => faulty.has(item))
-    expect not report.cleared.any(item => faulty.has(item))
-    if screening.limits.max_pools is some(most) { expect report.next_round.size <= most }
-    if report.next_round.is_empty() { return Search { report, tests: results.size, rounds } }
-    round = report.next_round
-  }
-}
+import ./helpers { numbers, roomy }
+import ./tester { search }
 
 test "every set of faults among eight items is found" {
   limits = Limits {
@@ -40,7 +20,7 @@ test "every set of faults among eight items is found" {
     expect done.report.cleared == numbers(8).filter(item => not faults.has(item))
 
     // Pools of 8 are halved to 4, 2 and 1.
-    if limits.max_pools is none { expect done.rounds <= 4 }
+    if limits.max_pools is none { expect done.rounds.size <= 4 }
   }
 }
 
@@ -48,7 +28,7 @@ test "every fault among 300 items is found, however few pools a round may have" 
   limits = Limits { pools_per_item: 1, max_pool_size: 300, max_pools: each(1, 2, 7) }
   var rng = random.new(0)
   faults = rng.sample(numbers(300), each(0, 1, 10, 300)).sorted()
-  done = search(Screening<Int>.new(numbers(300), each(0, 10), limits), faults, 1)
+  done = search(Screening<Int>.new(numbers(300), each(0, 10), limits), faults)
   expect done.report.faulty == faults
   expect done.report.cleared == numbers(300).filter(item => not faults.has(item))
 }
@@ -60,8 +40,8 @@ test "a plate of 24 pools finds five faults among a thousand" {
     faults = rng.sample(numbers(1000), 5).sorted()
     done = search(screening, faults, seed)
     expect done.report.faulty == faults and done.report.unresolved.is_empty()
-    tests += done.tests
-    rounds += done.rounds
+    tests += done.results.size
+    rounds += done.rounds.size
   }
 
   // The long-run mean is 63 tests, in about five rounds.
@@ -75,8 +55,8 @@ test "five faults among a thousand take about 62 tests in about three rounds" {
     faults = rng.sample(numbers(1000), 5).sorted()
     done = search(screening, faults, seed)
     expect done.report.faulty == faults
-    tests += done.tests
-    rounds += done.rounds
+    tests += done.results.size
+    rounds += done.rounds.size
   }
 
   // The long-run mean is 61.5 tests, and a mean of 100 searches strays from it by about 0.5.
@@ -86,25 +66,19 @@ test "five faults among a thousand take about 62 tests in about three rounds" {
 test "a wrong guess at the number of faults only costs tests" {
   var rng = random.new(0)
   faults = rng.sample(numbers(1000), each(0, 1, 50, 1000)).sorted()
-  done = search(Screening<Int>.new(numbers(1000), each(0, 5, 500), roomy), faults, 1)
+  done = search(Screening<Int>.new(numbers(1000), each(0, 5, 500), roomy), faults)
   expect done.report.faulty == faults and done.report.unresolved.is_empty()
 
   // Pools of 1,000 are halved nine times.
-  expect done.rounds <= 10
+  expect done.rounds.size <= 10
 }
 
-test "a tester who answers at random gets an end or a contradiction" (seed: u32) {
+test "with no allowances, a tester who answers at random is done in four rounds" (seed: u32) {
   screening = Screening<Int>.new(numbers(32), 2, Limits { pools_per_item: 2, max_pool_size: 8 })
-  var rng = random.new(seed), results = List<PoolResult<Int>>()
-  var round = screening.first_round(edit rng)
-  for _ in 0..4 {
-    for pool in round {
-      results.push(if rng.chance(0.8) { failed(pool) } else { passed(pool) })
-    }
-
-    report = screening.interpret(results) catch :contradictions(_) { return }
-    round = report.next_round
+  var rng = random.new(seed)
+  done = search(screening, [], seed, (_, _, _) => rng.chance(0.8)) catch :contradictions(_) {
+    return
   }
 
-  expect round.is_empty()
+  expect done.rounds.size <= 4
 }

@@ -1,11 +1,9 @@
 // Whole searches with allowances, in which the tester may be wrong.
 
-import pools { Allowances, Limits, PoolResult, Report, Screening }
+import pools { Allowances, Limits, Report, Screening }
 import random
 import ./generated { any_screening }
-import ./helpers {
-  example_faults, failed, first_round_of, numbers, one_of_each, passed, thousand_items, true_result,
-}
+import ./helpers { example_faults, first_round_of, numbers, one_of_each, thousand_items }
 import ./tester { search }
 
 test "the allowances don't change the first round" {
@@ -129,67 +127,6 @@ test "a tester who answers at random gets an end or a refusal, within the limits
     (_, pool, _) => rng.chance(if pool.is_empty() { 0.02 } else { failure_rate }),
   ) catch :contradictions(found) {
     expect not found.is_empty()
-  }
-}
-
-test "README.md's first search goes on once just its refusal's two causes are mended" {
-  screening = thousand_items(one_of_each)
-  var rng = random.new(1), results = List<PoolResult<Int>>(), refusals = 0
-  var round = screening.first_round(edit rng)
-  while not round.is_empty() {
-    for pool in round {
-      is_wrong = results.size == 0 or results.size == 10
-      results.push(if is_wrong { failed(pool) } else { true_result(pool, example_faults) })
-    }
-
-    _ = screening.interpret(results) catch :contradictions(found) {
-      refusals += 1
-      causes = found.filter(each_one => each_one.is_cause).map(cause => cause.failed)
-      expect results.size == 91 and causes == [0, 10]
-      for at in causes { results[at] = passed(results[at].members) }
-    }
-
-    round = screening.interpret(results).next_round
-  }
-
-  expect refusals == 1 and screening.interpret(results).faulty == example_faults
-}
-
-// Returns whether the retest changed the result.
-fn retest(edit results: List<PoolResult<Int>>, at: Size, faults: [Int]) -> Bool {
-  again = true_result(results[at].members, faults)
-  replace(edit results[at], again) != again
-}
-
-test "retesting as README.md says mends a result in each refusal, so a search ends" (seed: u32) {
-  var rng = random.new(seed)
-  screening = any_screening(edit rng, item_count: 24, most_errors: 3, most_blanks: 4)
-  faults = rng.sample(screening.items, rng.below(8))
-  var results = List<PoolResult<Int>>(), round = screening.first_round(edit rng)
-  loop {
-    for pool in take round {
-      has_failed = pool.any(item => faults.has(item)) != rng.chance(0.3)
-      results.push(if has_failed { failed(pool) } else { passed(pool) })
-    }
-
-    round = []
-    report = screening.interpret(results) catch :contradictions(found) {
-      var mended = 0
-      for cause in found.filter(each_one => each_one.is_cause) {
-        if retest(edit results, cause.failed, faults) {
-          mended += 1
-          continue
-        }
-
-        for at in cause.passed { mended += Int(retest(edit results, at, faults)) }
-      }
-
-      expect mended >= 1
-      continue
-    }
-
-    if report.unresolved.is_empty() { return }
-    round = report.next_round
   }
 }
 

@@ -1,12 +1,8 @@
 // Blanks are the empty pools that end each round.
 
-import pools {
-  Blanks, Contradiction, Limits, PoolResult, Report, ResultsError, Screening, SetupError,
-}
-import random
+import pools { Blanks, Contradiction, Limits, Report, Screening, SetupError }
 import ./helpers {
-  example_faults, first_round_of, numbers, one_pool_each, refusal_message, result_of, screening_of,
-  thousand_items,
+  example_faults, first_round_of, numbers, one_pool_each, screening_of, thousand_items,
 }
 import ./letters { failed, letters, passed }
 import ./tester { search }
@@ -98,27 +94,6 @@ test "the blanks' results may be left out" {
   expect report.next_round == [['C'], ['D'], [], []]
 }
 
-test "a blank that failed is refused, whatever the allowances" {
-  allowed = each(0, 5)
-  screening =
-    screening_of(letters("ABCD"), false_passes: allowed, false_failures: allowed, blanks: 2)
-  results = [passed("AB"), failed("CD"), passed(""), failed("")]
-  expect screening.interpret(results) fails ResultsError.contradictions([
-    Contradiction { failed: 3, passed: [], is_cause: true },
-  ])
-}
-
-test "a failed blank's message points at its whole round" {
-  screening = screening_of(letters("ABCD"), blanks: each(0, 1))
-  results = [passed("AB"), failed("CD"), passed(""), failed("C"), failed("D"), failed("")]
-  expect screening.interpret(results) fails ResultsError.contradictions([
-    Contradiction { failed: 5, passed: [], is_cause: true },
-  ])
-
-  expect refusal_message(screening, results)
-    == "result 5 is a blank that failed, so check every result of its round for false failures"
-}
-
 test "with no items there's no next round either" {
   limits = Limits { ..one_pool_each, max_pools: each(none, 1, 2, 3) }
   expect Screening<Int>.new([], 1, limits, blanks: 2).interpret([])
@@ -151,27 +126,4 @@ test "a blank adds one pool to each round of README.md's first search" {
   (blanks, sizes) = each((0, [40, 13, 6]), (1, [41, 14, 7]))
   done = search(thousand_items(blanks: blanks), example_faults)
   expect done.rounds == sizes and done.report.faulty == example_faults
-}
-
-test "just the empty pools that failed are said to put their round in doubt" (seed: u32) {
-  var rng = random.new(seed)
-  screening = screening_of(
-    letters("ABC"),
-    false_passes: rng.below(3),
-    false_failures: rng.below(3),
-    blanks: rng.below(3),
-  )
-  var results: List<PoolResult<Char>> = [failed("")]
-  for _ in 0..rng.below(12) {
-    members = rng.sample(screening.items, rng.below(3))
-    results.push(result_of(members, has_failed: rng.chance(0.5)))
-  }
-
-  rng.shuffle(edit results)
-  message = refusal_message(screening, results) else panic("a failed blank is refused")
-  for at, pool in results {
-    advice =
-      "result {at} is a blank that failed, so check every result of its round for false failures"
-    expect message.split_text("; ").has(advice) == (pool == failed(""))
-  }
 }

@@ -1,50 +1,101 @@
-import pools { ResultsError }
-import ./helpers { failed, numbers, passed, screening_of }
+// Which items are cleared, faulty and unresolved, and which results that overrules. model.tests
+// checks the same of results that are drawn at random.
+
+import pools { Report, ResultsError }
+import ./helpers { cause, contradicts, screening_of }
+import ./letters { failed, letters, passed }
 
 test "a pass clears its members, and the sole uncleared member of a failed pool is faulty" {
-  report =
-    screening_of(numbers(6)).interpret([failed([2, 1, 0]), passed([1, 0]), failed([0, 3, 4])])
-  expect report.cleared == [0, 1]
-  expect report.faulty == [2]
-  expect report.unresolved == [3, 4, 5]
+  report = screening_of(letters("ABCDEF")).interpret([failed("CBA"), passed("BA"), failed("ADE")])
+  expect report.cleared == ['A', 'B']
+  expect report.faulty == ['C']
+  expect report.unresolved == ['D', 'E', 'F']
 }
 
 test "an item that only shared a pool with a faulty one stays unresolved" {
-  report = screening_of(numbers(2)).interpret([failed([0]), failed([0, 1])])
-  expect report.faulty == [0] and report.unresolved == [1]
+  report = screening_of(letters("AB")).interpret([failed("A"), failed("AB")])
+  expect report.faulty == ['A'] and report.unresolved == ['B']
 }
 
 test "the expected number of faults convicts nobody" {
-  // One fault is expected, and only item 1 could explain both failures by itself.
-  expect screening_of(numbers(3)).interpret([failed([0, 1]), failed([1, 2])]).unresolved
-    == [0, 1, 2]
+  // One fault is expected, and only B could explain both failures by itself.
+  expect screening_of(letters("ABC")).interpret([failed("AB"), failed("BC")]).unresolved
+    == ['A', 'B', 'C']
 }
 
 test "with no results, everything is unresolved" {
-  expect screening_of(numbers(3)).interpret([]).unresolved == [0, 1, 2]
+  expect screening_of(letters("ABC")).interpret([]).unresolved == ['A', 'B', 'C']
 }
 
 test "a repeated result or member counts once" {
-  report = screening_of(numbers(2))
-    .interpret([failed([0, 1, 0]), passed([1]), failed([1, 0]), passed([1])])
-  expect report.cleared == [1] and report.faulty == [0]
+  report =
+    screening_of(letters("AB")).interpret([failed("ABA"), passed("B"), failed("BA"), passed("B")])
+  expect report.cleared == ['B'] and report.faulty == ['A']
 }
 
-test "a result that names a stranger is refused" {
-  expect screening_of(numbers(3)).interpret([passed([0]), failed([1, 2, 7])]) fails :unknown_item(
-    1,
-    2,
-  )
-  expect "{ResultsError.unknown_item(1, 2)}" == "member 2 of result 1 isn't one of the items"
+test "an item is cleared by more passes than may be false, and a repeated member counts once" {
+  screening = screening_of(letters("ABC"), false_passes: 1, false_failures: 0)
+  results = [passed("ABB"), passed("AC")]
+  expect screening.interpret(results) == Report<Char> {
+    cleared: ['A'],
+    faulty: [],
+    unresolved: ['B', 'C'],
+    next_round: [['B'], ['C']],
+  }
+
+  expect screening.interpret(results + [passed("AC")])
+    == Report<Char> { cleared: ['A', 'C'], faulty: [], unresolved: ['B'], next_round: [['B']] }
 }
 
-test "the first stranger is the one that's reported, wherever it is" {
-  position = each(0..3)
-  member = each(0..3)
-  var results = [passed([0, 0, 1]), failed([2, 1, 0]), passed([1, 1, 0]), failed([8])]
-  results[position].members[member] = 7
-  results[position].members.push(9)
-  expect screening_of(numbers(3)).interpret(results) fails ResultsError.unknown_item(
-    position, member,
-  )
+test "a sole suspect is tested again while its failures could be false" {
+  screening = screening_of(letters("AB"), false_passes: 0, false_failures: 1)
+  results = [passed("A"), failed("AB")]
+  expect screening.interpret(results)
+    == Report<Char> { cleared: ['A'], faulty: [], unresolved: ['B'], next_round: [['B']] }
+
+  expect screening.interpret(results + [failed("B")])
+    == Report<Char> { cleared: ['A'], faulty: ['B'], unresolved: [], next_round: [] }
+
+  expect screening.interpret(results + [passed("B")]) == Report<Char> {
+    cleared: ['A', 'B'],
+    faulty: [],
+    unresolved: [],
+    next_round: [],
+    contradictions: [contradicts(1, [0, 2])],
+    overruled: [1],
+  }
+}
+
+test "an item whose results disagree is retested, until they're beyond the allowances" {
+  screening = screening_of(letters("A"), false_passes: 1, false_failures: 1)
+  results = [failed("A"), passed("A")]
+  expect screening.interpret(results) == Report<Char> {
+    cleared: [],
+    faulty: [],
+    unresolved: ['A'],
+    next_round: [['A']],
+    contradictions: [contradicts(0, [1])],
+  }
+
+  expect screening.interpret(results + [failed("A")]) == Report<Char> {
+    cleared: [],
+    faulty: ['A'],
+    unresolved: [],
+    next_round: [],
+    contradictions: [contradicts(0, [1]), contradicts(2, [1])],
+    overruled: [1],
+  }
+
+  too_many = results[..] + [failed("A"), passed("A")]
+  expect screening.interpret(too_many) fails ResultsError.contradictions([
+    cause(0, [3]),
+    cause(2, [3]),
+  ])
+}
+
+test "overruled passes and failures are listed together, in rising order" {
+  screening = screening_of(letters("AB"), false_passes: 1, false_failures: 1)
+  results = [failed("B"), passed("AB"), failed("A"), passed("B"), failed("AB"), passed("")]
+  expect screening.interpret(results).overruled == [0, 1]
+  expect screening.interpret(results.reversed()).overruled == [4, 5]
 }

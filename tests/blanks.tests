@@ -1,8 +1,11 @@
-// Blanks are the empty pools that end each round.
+// Blanks end each round, and those that pass change nothing. refusals.tests has those that fail,
+// and setup.tests has the plates with no room for them.
 
-import pools { Blanks, Contradiction, Limits, Report, Screening, SetupError }
+import pools { Contradiction, Limits, Report, Screening }
+import random
+import ./generated { any_screening, any_true_results }
 import ./helpers {
-  example_faults, first_round_of, numbers, one_pool_each, screening_of, thousand_items,
+  example_faults, first_round_of, numbers, one_pool_each, result_of, screening_of, thousand_items,
 }
 import ./letters { failed, letters, passed }
 import ./tester { search }
@@ -13,12 +16,6 @@ test "the first round ends with the blanks, and is otherwise the same" {
   blanks = each(1, 2, 100)
   expect first_round_of(screening_of(letters("ABCD"), blanks: blanks))
     == without + List.filled(blanks, List<Char>())
-}
-
-test "the blanks are a whole number from 0 to 100, and 0 if they're left out" {
-  expect Screening<Int>.new([1], 1, one_pool_each).blanks == 0
-  expect Blanks.of(each(0, 100)) is not none
-  expect Blanks.of(each(-1, 101)) is none
 }
 
 test "with no items there's no first round, so the blanks need no room" {
@@ -39,38 +36,6 @@ test "blanks leave the other pools alone if the plate has room for both" {
   plate = Limits { ..limits, max_pools: each(50, 96) }
   expect first_round_of(Screening<Int>.new(numbers(1000), 6, plate, blanks: 2))
     == without + [[], []]
-}
-
-test "a setup with no room for the blanks is refused, and told the least that's accepted" {
-  blanks = each(1, 2, 100)
-
-  // The items need three pools, either to fit or to be in three each.
-  (items, limits) = each(
-    (numbers(25), one_pool_each),
-    (numbers(2), Limits { pools_per_item: 3, max_pool_size: 10 }),
-  )
-
-  needed = 3 + blanks
-  for allowed in 1..needed {
-    tight = Limits { ..limits, max_pools: allowed }
-    expect Screening<Int>.new(items, 1, tight, blanks: blanks) fails SetupError.too_few_pools(
-      needed, allowed,
-    )
-  }
-
-  enough = Limits { ..limits, max_pools: needed }
-  expect first_round_of(Screening<Int>.new(items, 1, enough, blanks: blanks)).size == needed
-}
-
-test "a round that the blanks make too large to count is refused" {
-  limits = Limits {
-    pools_per_item: (1 << 56) - 99,
-    max_pool_size: 1,
-    max_pools: each(none, 1 << 56),
-  }
-
-  expect Screening<Int>.new([1], 1, limits, blanks: 99) succeeds
-  expect Screening<Int>.new([1], 1, limits, blanks: 100) fails :too_large
 }
 
 test "a later round ends with the blanks, until nothing is unresolved" {
@@ -126,4 +91,30 @@ test "a blank adds one pool to each round of README.md's first search" {
   (blanks, sizes) = each((0, [40, 13, 6]), (1, [41, 14, 7]))
   done = search(thousand_items(blanks: blanks), example_faults)
   expect done.rounds == sizes and done.report.faulty == example_faults
+}
+
+test "blanks that passed change no verdict and no plan, wherever they come" (seed: u32) {
+  var rng = random.new(seed)
+  for _ in 0..20 {
+    screening = any_screening(edit rng, item_count: 24, most_errors: 1, most_blanks: 4)
+
+    // The second lot is of other faults, so it may contradict the first.
+    var results =
+      any_true_results(edit rng, screening.items) + any_true_results(edit rng, screening.items)
+    results.retain(pool => not pool.members.is_empty())
+    var with_blanks = copy results
+    for _ in 0..rng.between(1, 5) {
+      with_blanks.insert(rng.below(with_blanks.size + 1), result_of<Int>([], has_failed: false))
+    }
+
+    report = screening.interpret(results) catch :contradictions(_) {
+      expect screening.interpret(with_blanks) fails :contradictions(_)
+      continue
+    }
+
+    other = screening.interpret(with_blanks)
+    expect Report { ..other, contradictions: report.contradictions, overruled: report.overruled }
+      == report
+    expect other.overruled.map(at => with_blanks[at]) == report.overruled.map(at => results[at])
+  }
 }

@@ -1,6 +1,8 @@
-import pools { Limits, Screening, SetupError }
+// The first round's pools. blanks.tests has the blanks that end it.
+
+import pools { Allowances, Limits, Screening }
 import random
-import ./helpers { first_round_of, numbers, roomy }
+import ./helpers { first_round_of, numbers, roomy, thousand_items }
 
 test "a first round keeps to any limits that can be met, and the others are refused" {
   item_count = each(0, 1, 2, 7, 12)
@@ -53,55 +55,7 @@ test "pools have the same members if each holds all the items, or just one" {
     == [[0], [0], [0], [0], [1], [1], [1], [1]]
 }
 
-test "a refusal says how many pools are needed" {
-  limits = Limits { pools_per_item: 3, max_pool_size: 32, max_pools: 93 }
-  expect Screening<Int>.new(numbers(1000), 5, limits) fails :too_few_pools(94, 93)
-}
-
-test "the number of pools that a refusal asks for is the least that's accepted" {
-  items = numbers(each(1, 2, 7, 12))
-  limits = Limits { pools_per_item: each(2..=4), max_pool_size: each(1, 2, 5, 12, 100) }
-  needed = numbers(49).first_where(most => {
-    most * min(limits.max_pool_size, items.size) >= items.size * limits.pools_per_item
-  }) else panic("48 pools have room for any of these")
-
-  for allowed in 1..needed {
-    expect Screening<Int>.new(items, 1, Limits {
-      ..limits,
-      max_pools: allowed,
-    }) fails SetupError.too_few_pools(needed, allowed)
-  }
-
-  expect Screening<Int>.new(items, 1, Limits { ..limits, max_pools: needed }) succeeds
-}
-
-test "an item can't be listed twice" {
-  expect Screening<Text>.new(["a", "b", "c", "b"], 1, roomy) fails :duplicate_item(1, 3)
-}
-
-test "the first repeat is the one that's reported, wherever it is" {
-  second = each(1..5)
-  first = each(0..second)
-  var items = numbers(5) + [0]
-  items[second] = first
-  expect Screening<Int>.new(items, 1, roomy) fails SetupError.duplicate_item(first, second)
-}
-
-test "a repeat is reported before a size that's too large, and that before too few pools" {
-  limits = Limits { pools_per_item: 1 << 56, max_pool_size: 1, max_pools: 1 }
-  expect Screening<Int>.new([1, 1], 1, limits) fails :duplicate_item(0, 1)
-  expect Screening<Int>.new([1, 2], 1, limits) fails :too_large
-}
-
-test "a design too large to count is refused" {
-  limits = Limits { ..roomy, pools_per_item: each(1 << 56, Int.max_value()) }
-  expect Screening<Int>.new([1, 2], 1, limits) fails :too_large
-}
-
-test "setup errors read as sentences" {
-  expect "{SetupError.duplicate_item(1, 3)}" == "the items at 1 and 3 are the same"
-  expect "{SetupError.too_few_pools(94, 93)}"
-    == "the first round needs 94 pools, but max_pools is 93"
-  expect "{SetupError.too_large}"
-    == "the number of items times pools_per_item is too large for any list"
+test "the allowances don't change the first round" {
+  allowances = Allowances { false_passes: each(0, 1, 9), false_failures: each(0, 1, 9) }
+  expect first_round_of(thousand_items(allowances)) == first_round_of(thousand_items())
 }

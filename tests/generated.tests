@@ -35,3 +35,17 @@ pub fn any_true_results(edit rng: Rng, items: [Int]) -> List<PoolResult<Int>> {
     true_result(List.filled_by(size, _ => items[rng.below(items.size)]), faults)
   })
 }
+
+// True results, some of which are repeated so that there are verdicts even with allowances. A tenth
+// of them are then made wrong.
+pub fn any_noisy_results(edit rng: Rng, items: [Int]) -> List<PoolResult<Int>> {
+  var results =
+    any_true_results(edit rng, items).flat_map(pool => List.filled(rng.between(1, 3), pool))
+  for edit pool in results {
+    if rng.chance(0.1) {
+      pool.outcome = if pool.outcome is :passed { :failed } else { :passed }
+    }
+  }
+
+  results
+}

@@ -1,3 +1,6 @@
+// Examples of the rules for later rounds. plan_model.tests checks them on results that are drawn at
+// random.
+
 import pools { Limits, Screening }
 import ./helpers { failed, numbers, passed, roomy, screening_of }
 

@@ -65,6 +65,11 @@ test "with no items there's no next round either" {
     == Report<Int> { cleared: [], faulty: [], unresolved: [], next_round: [] }
 }
 
+test "with no items, a blank that passed gives an empty report" {
+  expect screening_of(letters(""), blanks: 2).interpret([passed("")])
+    == Report<Char> { cleared: [], faulty: [], unresolved: [], next_round: [] }
+}
+
 test "a blank's result takes up a position" {
   screening = screening_of(letters("AB"), false_failures: 1, blanks: 1)
   first = [passed("A"), failed("AB"), passed("")]

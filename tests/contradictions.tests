@@ -45,3 +45,15 @@ test "a contradiction is reported before its members are cleared" {
     overruled: [0],
   }
 }
+
+test "removing the pass that a contradiction names may bring up an earlier one" {
+  screening = screening_of(letters("AB"))
+  expect screening.interpret([
+    passed("A"),
+    passed("AB"),
+    failed("A"),
+  ]) fails ResultsError.contradictions([cause(2, [1])])
+  expect screening.interpret([passed("A"), failed("A")]) fails ResultsError.contradictions([
+    cause(1, [0]),
+  ])
+}

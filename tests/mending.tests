@@ -1,10 +1,11 @@
 // After a refusal, retests mend the wrong results, and the search goes on.
 
-import pools { Contradiction, PoolResult, Report, Screening }
+import pools { Contradiction, PoolResult, Report, ResultsError, Screening }
 import random
 import ./generated { any_screening }
 import ./helpers {
-  example_faults, failed, first_round_of, one_of_each, passed, thousand_items, true_result,
+  cause, example_faults, failed, first_round_of, numbers, one_of_each, passed, screening_of,
+  thousand_items, true_result,
 }
 import ./tester { test_round }
 
@@ -112,4 +113,14 @@ test "each contradiction names a wrong result, and the search goes on once they'
   if mended.all(result => result == true_result(result.members, faults)) {
     expect report.faulty == faults
   }
+}
+
+test "a retest lifts a refusal if it replaces the wrong result, and not if it's added" {
+  screening = screening_of(numbers(2))
+  var results = [passed([0, 1]), failed([0]), passed([0]), passed([0]), passed([0])]
+  expect screening.interpret(results) fails ResultsError.contradictions([cause(1, [4])])
+
+  results[1] = passed([0])
+  expect screening.interpret(results)
+    == Report<Int> { cleared: [0, 1], faulty: [], unresolved: [], next_round: [] }
 }

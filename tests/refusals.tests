@@ -7,10 +7,8 @@ import ./helpers { cause, contradicts, refusal_message, result_of, screening_of 
 import ./letters { failed, letters, passed }
 
 test "a result that names a stranger is refused" {
-  expect screening_of(letters("ABC")).interpret([passed("A"), failed("BCH")]) fails :unknown_item(
-    1,
-    2,
-  )
+  screening = screening_of(letters("ABC"))
+  expect screening.interpret([passed("A"), failed("BCH")]) fails :unknown_item(1, 2)
   expect "{ResultsError.unknown_item(1, 2)}" == "member 2 of result 1 isn't one of the items"
 }
 
@@ -200,4 +198,25 @@ test "just the empty pools that failed are said to put their round in doubt" (se
       "result {at} is a blank that failed, so check every result of its round for false failures"
     expect message.split_text("; ").has(advice) == (pool == failed(""))
   }
+}
+
+test "a message notes what's within the allowances beside a failed blank, but not by itself" {
+  screening = screening_of(letters("AB"), false_failures: 1, blanks: 1)
+  results = [passed("AB"), failed("A"), failed("")]
+  expect screening.interpret(results) fails ResultsError.contradictions([
+    contradicts(1, [0]),
+    cause(2, []),
+  ])
+  expect refusal_message(screening, results)
+    == "result 1 failed, but its members all passed in results [0] (within the allowances); "
+      + "result 2 is a blank that failed, so check every result of its round for false failures"
+  expect "{contradicts(1, [0])}" == "result 1 failed, but its members all passed in results [0]"
+}
+
+test "with no items, a failed blank and a stranger are still refused" {
+  screening = screening_of(letters(""), blanks: 2)
+  expect refusal_message(screening, [failed("")])
+    == "result 0 is a blank that failed, so check every result of its round for false failures"
+  expect refusal_message(screening, [passed(""), passed("A")])
+    == "member 0 of result 1 isn't one of the items"
 }

@@ -1,8 +1,13 @@
 // The numbers that a setup takes, and which setups are refused.
 
-import pools { Allowance, Allowances, Blanks, Limits, Screening, SetupError }
+import pools { Allowance, Allowances, Blanks, Limits, Positive, Screening, SetupError }
 import ./helpers { first_round_of, numbers, one_pool_each, roomy, screening_of }
 import ./letters { failed, letters, passed }
+
+test "a limit is any whole number from 1 up" {
+  expect Positive.of(each(0, -1)) is none
+  expect Positive.of(1) == 1
+}
 
 test "an allowance is any whole number from 0 up, and 0 if it's left out" {
   expect Allowances {} == Allowances { false_passes: 0, false_failures: 0 }

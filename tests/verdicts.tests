@@ -99,3 +99,42 @@ test "overruled passes and failures are listed together, in rising order" {
   expect screening.interpret(results).overruled == [0, 1]
   expect screening.interpret(results.reversed()).overruled == [4, 5]
 }
+
+test "the verdicts and the next round keep the items' order, and not the results'" {
+  screening = screening_of(letters("FDBECA"))
+  expect screening.interpret([]) == Report<Char> {
+    cleared: [],
+    faulty: [],
+    unresolved: letters("FDBECA"),
+    next_round: [letters("FDB"), letters("ECA")],
+  }
+
+  expect screening.interpret([passed("AD"), failed("C"), failed("AF")]) == Report<Char> {
+    cleared: ['D', 'A'],
+    faulty: ['F', 'C'],
+    unresolved: ['B', 'E'],
+    next_round: [['B'], ['E']],
+  }
+}
+
+test "with allowances, results that are listed twice count twice" {
+  screening = screening_of(letters("AB"), false_passes: 1, false_failures: 1)
+  results = [passed("A"), failed("B")]
+  expect screening.interpret(results)
+    == Report<Char> { cleared: [], faulty: [], unresolved: ['A', 'B'], next_round: [['A'], ['B']] }
+
+  expect screening.interpret(results[..] + results[..])
+    == Report<Char> { cleared: ['A'], faulty: ['B'], unresolved: [], next_round: [] }
+}
+
+test "a sole suspect is tested again, even if another member has used up its false failures" {
+  screening = screening_of(letters("AB"), false_failures: 1)
+  expect screening.interpret([passed("A"), failed("A"), failed("AB")]) == Report<Char> {
+    cleared: ['A'],
+    faulty: [],
+    unresolved: ['B'],
+    next_round: [['B']],
+    contradictions: [contradicts(1, [0])],
+    overruled: [1],
+  }
+}

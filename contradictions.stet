@@ -1,6 +1,6 @@
 // Finds the results that can't all be right.
 
-import ./decode
+import ./causes
 import ./evidence {
   Allowances, PoolResult, causes_refusal, clears, is_contradicted, is_impossible, is_latest_pass,
 }
@@ -82,20 +82,25 @@ pub spec fn are_causes_marked<Item: Key + Copy + Owned>(
 internal fn find<Item: Key + Copy + Owned>(
   results: [PoolResult<Item>],
   passes: Tallies<Item>,
+  allowances: Allowances,
 ) -> List<Contradiction> {
   proved require are_passes_in(passes, results)
 
-  claim every found in result { is_genuine(results, found) }
-  claim every found in result { names_latest_passes(results, found) }
-  claim result.all_distinct(found => found.failed)
-  claim every at, pool in results {
-    is_contradicted(results, pool) == any found in result { found.failed == at }
-  }
+  claim are_all_contradictions(results, result)
+  claim are_causes_marked(results, allowances, result)
+  claim (any each in result { each.is_cause }) == is_impossible(results, allowances)
 
+  // Most results have no contradiction, and then there's no need to look for causes.
+  first = results.find_where(
+    pool => pool.outcome is :failed and pool.members.all(member => passes.has(member))
+  ) else return []
+
+  known_causes = causes.find(results, passes, allowances)
   var found = List<Contradiction>()
-  for at, pool in results {
+  for at in first..results.size {
+    pool = results[at]
     if pool.outcome is :failed and passes_covering(pool.members, passes) is some(passed) {
-      found.push(Contradiction { failed: at, passed })
+      found.push(Contradiction { failed: at, passed, is_cause: known_causes.has(at) })
     }
   }
 
@@ -124,28 +129,4 @@ fn passes_covering<Item: Key + Copy + Owned>(
   var covering = Set<Size>()
   for member in members { covering.add((try passes.get(member)).latest) }
   covering.keys().sorted()
-}
-
-internal fn mark_causes<Item: Key + Copy + Owned>(
-  edit found: List<Contradiction>,
-  results: [PoolResult<Item>],
-  passes: Tallies<Item>,
-  allowances: Allowances,
-) {
-  proved require are_passes_in(passes, results), are_all_contradictions(results, found)
-
-  claim are_all_contradictions(results, found)
-  claim are_causes_marked(results, allowances, found)
-  claim (any each in found { each.is_cause }) == is_impossible(results, allowances)
-
-  if found.is_empty() { return }
-
-  // With no allowances, one contradiction is too many, so they needn't be counted.
-  if allowances == Allowances {} {
-    for edit each in found { each.is_cause = true }
-    return
-  }
-
-  causes = decode.causes(results, passes, allowances)
-  for edit each in found { each.is_cause = causes.has(each.failed) }
 }

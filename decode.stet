@@ -1,9 +1,8 @@
-// Works out which items are cleared, faulty and unresolved. The verdicts rest on the results and
-// the allowances, and never on the expected number of faults.
+// Works out which items are cleared, faulty and unresolved, and which results that overrules. The
+// verdicts rest on the results and the allowances, and never on the expected number of faults.
 
 import ./evidence {
-  Allowances, PoolResult, accuses, causes_refusal, is_cleared, is_convicted, is_false_failure,
-  is_overruled, times_accused,
+  Allowances, PoolResult, accuses, is_cleared, is_convicted, is_overruled, times_accused,
 }
 import ./tally { Tallies, add_result, are_passes_in, count_for }
 
@@ -105,51 +104,14 @@ fn sole_uncleared<Item: Key + Copy + Owned>(
   if is_alone { suspect } else { none }
 }
 
-// Returns the positions of the failures that are beyond the allowances. Too many false passes can't
-// be seen directly. They clear a faulty item, whose failures then look false.
-internal fn causes<Item: Key + Copy + Owned>(
-  results: [PoolResult<Item>],
+// Whether the pool failed, though every one of its members is cleared.
+internal fn has_failed_falsely<Item: Key + Copy + Owned>(
+  pool: PoolResult<Item>,
   passes: Tallies<Item>,
   allowances: Allowances,
-) -> Set<Size> {
-  proved require are_passes_in(passes, results)
-
-  claim every at, pool in results { result.has(at) == causes_refusal(results, allowances, pool) }
-
-  var false_failures = Set<Size>(), tallies = Tallies<Item>()
-  for at, pool in results {
-    invariant every earlier in false_failures { earlier < at }
-    invariant every earlier in 0..at {
-      false_failures.has(earlier) == is_false_failure(results, allowances, results[earlier])
-    }
-
-    invariant every _, tally in tallies { tally.latest < at }
-    invariant every item: Item {
-      count_for(tallies, item) == results[..at].count(
-        earlier => is_false_failure(results, allowances, earlier) and earlier.members.has(item)
-      )
-    }
-
-    if pool.outcome is :failed
-        and pool.members.all(member => has_passed_enough(passes, allowances, member)) {
-      false_failures.add(at)
-      add_result(edit tallies, pool.members, at)
-    }
-  }
-
-  var positions = Set<Size>()
-  for at, pool in results {
-    invariant every earlier in positions { earlier < at }
-    invariant every earlier in 0..at {
-      positions.has(earlier) == causes_refusal(results, allowances, results[earlier])
-    }
-
-    if not false_failures.has(at) { continue }
-    is_too_many = pool.members.any(member => count_for(tallies, member) > allowances.false_failures)
-    if is_too_many or pool.members.is_empty() { positions.add(at) }
-  }
-
-  positions
+) -> Bool {
+  pool.outcome is :failed
+    and pool.members.all(member => has_passed_enough(passes, allowances, member))
 }
 
 // Returns the positions of the results that the verdicts show to be wrong.
@@ -173,7 +135,7 @@ internal fn overruled<Item: Key + Copy + Owned>(
   for at, pool in results {
     is_wrong = match pool.outcome {
       :passed => pool.members.any(member => faults.has(member))
-      :failed => pool.members.all(member => has_passed_enough(passes, allowances, member))
+      :failed => has_failed_falsely(pool, passes, allowances)
     }
 
     if is_wrong { positions.push(at) }

@@ -270,8 +270,7 @@ pub fn Screening.interpret(self, results: [PoolResult<Item>]) -> Report<Item> fa
 
   refuse_unknown_items(@items, results)
   passes = tally.passes_in(results)
-  var found = contradictions.find(results, passes)
-  contradictions.mark_causes(edit found, results, passes, @allowances)
+  found = contradictions.find(results, passes, @allowances)
   if found.any(each => each.is_cause) { fail :contradictions(found) }
 
   verdicts = decode.verdicts(@items, results, passes, @allowances)

@@ -2,7 +2,8 @@
 
 import ./causes
 import ./evidence {
-  Allowances, PoolResult, causes_refusal, clears, is_contradicted, is_impossible, is_latest_pass,
+  Allowances, PoolResult, causes_refusal, is_pass_of, is_contradicted, is_impossible,
+  is_latest_pass,
 }
 import ./tally { Tallies, are_passes_in }
 
@@ -35,7 +36,7 @@ spec fn is_genuine<Item: Key + Copy + Owned>(
     and results[contradiction.failed].outcome is :failed
     and (every at in contradiction.passed { at < results.size and results[at].outcome is :passed })
     and every member in results[contradiction.failed].members {
-      any at in contradiction.passed { clears(results, at, member) }
+      any at in contradiction.passed { is_pass_of(results, at, member) }
     }
 }
 

@@ -42,11 +42,12 @@ pub spec fn is_latest_pass<Item: Key + Copy + Owned>(
   at: Int,
   item: Item,
 ) -> Bool {
-  clears(results, at, item)
-    and every later in at + 1..results.size { not clears(results, later, item) }
+  is_pass_of(results, at, item)
+    and every later in at + 1..results.size { not is_pass_of(results, later, item) }
 }
 
-pub spec fn clears<Item: Key + Copy + Owned>(
+// Whether results[at] passed with the item in it. That alone may not be enough to clear the item.
+pub spec fn is_pass_of<Item: Key + Copy + Owned>(
   results: [PoolResult<Item>],
   at: Int,
   item: Item,

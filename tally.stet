@@ -1,6 +1,6 @@
 // Counts the results that each item is in.
 
-import ./evidence { PoolResult, clears, is_latest_pass, times_passed }
+import ./evidence { PoolResult, is_latest_pass, is_pass_of, times_passed }
 
 // `latest` is the position of the last result that was counted.
 pub data Tally { count: Size, latest: Size } where 1 <= count <= latest + 1
@@ -59,11 +59,11 @@ pub fn passes_in<Item: Key + Copy + Owned>(results: [PoolResult<Item>]) -> Talli
   for at, pool in results {
     invariant every item: Item { count_for(passes, item) == times_passed(results[..at], item) }
     invariant every item, tally in passes {
-      tally.latest < at and clears(results, tally.latest, item)
+      tally.latest < at and is_pass_of(results, tally.latest, item)
     }
 
     invariant every item, tally in passes {
-      every later in tally.latest + 1..at { not clears(results, later, item) }
+      every later in tally.latest + 1..at { not is_pass_of(results, later, item) }
     }
 
     if pool.outcome is :passed { add_result(edit passes, pool.members, at) }

@@ -5,7 +5,7 @@ import pools { Report, ResultsError }
 import ./helpers { cause, contradicts, screening_of }
 import ./letters { failed, letters, passed }
 
-test "a failed pool whose members are all cleared is reported, with the passes that cleared them" {
+test "a failed pool whose members have all passed is reported, with the passes that they were in" {
   results = [passed("CD"), failed("ABC"), passed("E"), passed("AB"), failed("F")]
   expect screening_of(letters("ABCDEF")).interpret(results) fails ResultsError.contradictions([
     cause(1, [0, 3]),

@@ -1,5 +1,9 @@
-// Compares the verdicts with a model that shares no rule with the code. It tries every set of
-// faults, and keeps the ones that would have given the results.
+// Compares reports and refusals with a slow model that shares no code with the package.
+//
+// The model tries every set of faults, and keeps the ones that could have given the results. That
+// decides whether they're refused and which items are cleared, and with no allowances which are
+// faulty, without using any of the package's rules. For the rest it restates README.md's rules:
+// those for contradictions, causes, overruled results, and faulty items when there are allowances.
 
 import pools { Allowances, Contradiction, PoolResult, ResultsError, Screening }
 import random
@@ -31,19 +35,19 @@ fn is_cause(pool: Mask, tests: [(Mask, Bool)], allowances: Allowances) -> Bool {
   pool == 0 or (false_failures.has((pool, true)) and is_too_many)
 }
 
-// Goes back through the passes, and names each one that clears a member that no later one did.
+// Goes back through the passes, and names each one that has a member that no later one had.
 fn contradictions_in(tests: [(Mask, Bool)], allowances: Allowances) -> List<Contradiction> {
   var found = List<Contradiction>()
   for at, (pool, has_failed) in tests {
-    var uncleared: Int = pool, passes = List<Size>()
+    var uncovered: Int = pool, passes = List<Size>()
     for other_at, (other, other_has_failed) in reverse tests {
-      if not other_has_failed and (uncleared & other) != 0 {
+      if not other_has_failed and (uncovered & other) != 0 {
         passes.insert(0, other_at)
-        uncleared &= ~other
+        uncovered &= ~other
       }
     }
 
-    if has_failed and uncleared == 0 {
+    if has_failed and uncovered == 0 {
       found.push(Contradiction {
         failed: at,
         passed: passes,

@@ -5,7 +5,7 @@ import pools { Report, ResultsError }
 import ./helpers { cause, contradicts, screening_of }
 import ./letters { failed, letters, passed }
 
-test "a pass clears its members, and the sole uncleared member of a failed pool is faulty" {
+test "with no allowances, a pass clears its members and a failure convicts its sole suspect" {
   report = screening_of(letters("ABCDEF")).interpret([failed("CBA"), passed("BA"), failed("ADE")])
   expect report.cleared == ['A', 'B']
   expect report.faulty == ['C']
@@ -27,7 +27,7 @@ test "with no results, everything is unresolved" {
   expect screening_of(letters("ABC")).interpret([]).unresolved == ['A', 'B', 'C']
 }
 
-test "a repeated result or member counts once" {
+test "a repeated member counts once, and with no allowances a repeated result changes nothing" {
   report =
     screening_of(letters("AB")).interpret([failed("ABA"), passed("B"), failed("BA"), passed("B")])
   expect report.cleared == ['B'] and report.faulty == ['A']

@@ -2,7 +2,8 @@
 // verdicts rest on the results and the allowances, and never on the expected number of faults.
 
 import ./evidence {
-  Allowances, PoolResult, accuses, is_cleared, is_convicted, is_overruled, times_accused,
+  Allowances, PoolResult, accuses, is_cleared, is_convicted, is_overruled, is_unresolved,
+  times_accused,
 }
 import ./tally { Tallies, add_result, are_passes_in, count_for }
 
@@ -22,10 +23,7 @@ internal fn verdicts<Item: Key + Copy + Owned>(
 
   claim result.cleared == items.filter(item => is_cleared(results, allowances, item))
   claim result.faulty == items.filter(item => is_convicted(results, allowances, item))
-  claim result.unresolved == items.filter(
-    item => not is_cleared(results, allowances, item)
-      and not is_convicted(results, allowances, item)
-  )
+  claim result.unresolved == items.filter(item => is_unresolved(results, allowances, item))
 
   accusations = accusations_in(results, passes, allowances)
 

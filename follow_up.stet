@@ -3,7 +3,7 @@
 
 import ./decode { Verdicts }
 import ./design { times_dealt }
-import ./evidence { Allowances, PoolResult, distinct, is_cleared, is_convicted, suspects_in }
+import ./evidence { Allowances, PoolResult, distinct, is_convicted, is_unresolved, suspects_in }
 import ./limits { Blanks, Limits, Positive }
 
 // Maps each unresolved item to the size of the largest pool that it may join.
@@ -50,9 +50,7 @@ spec fn are_verdicts_on<Item: Key + Copy + Owned>(
   every pool in results {
     every member in pool.members {
       verdicts.faulty.has(member) == is_convicted(results, allowances, member)
-        and verdicts.unresolved.has(member)
-          == (not is_cleared(results, allowances, member)
-            and not is_convicted(results, allowances, member))
+        and verdicts.unresolved.has(member) == is_unresolved(results, allowances, member)
     }
   }
 }

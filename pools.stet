@@ -9,7 +9,9 @@ import random { Rng }
 import ./contradictions { are_all_contradictions, are_causes_marked }
 import ./decode { Verdicts, are_all_overruled }
 import ./design
-import ./evidence { is_cleared, is_convicted, is_first_unknown, is_impossible, names_only }
+import ./evidence {
+  is_cleared, is_convicted, is_first_unknown, is_impossible, is_unresolved, names_only,
+}
 import ./follow_up { narrows }
 import ./limits
 import ./tally
@@ -243,10 +245,7 @@ pub fn Screening.interpret(self, results: [PoolResult<Item>]) -> Report<Item> fa
   claim if succeeds {
     result.cleared == @items.filter(item => is_cleared(results, @allowances, item))
       and result.faulty == @items.filter(item => is_convicted(results, @allowances, item))
-      and result.unresolved == @items.filter(
-        item => not is_cleared(results, @allowances, item)
-          and not is_convicted(results, @allowances, item)
-      )
+      and result.unresolved == @items.filter(item => is_unresolved(results, @allowances, item))
   }
 
   claim if succeeds { ends_with_blanks(result.next_round, @blanks) }

@@ -11,7 +11,8 @@ pub fn draw<Item: Key + Copy + Owned>(
   pool_count: Size,
   edit rng: Rng,
 ) -> List<List<Item>> {
-  require 1 <= pools_per_item <= pool_count <= items.size * pools_per_item <= 1 << 56
+  // The last limit lets a Size count the members of all the pools.
+  require 1 <= pools_per_item <= pool_count <= items.size * pools_per_item <= Size.largest()
 
   claim result.size == pool_count
   claim every pool in result {

@@ -30,9 +30,9 @@ pub spec fn Limits.fit_first_round(self, item_count: Int, blanks: Int) -> Bool {
   if item_count > 0 and @max_pools is some(most) { @have_room(item_count, most - blanks) }
 }
 
-// Whether the pools' members can be counted at all. It doesn't say that there's memory for them.
+// Whether a Size can count the pools' members. It doesn't say that there's memory for them.
 internal fn Limits.can_count(self, item_count: Size) -> Bool {
-  claim result == (item_count * @pools_per_item <= 1 << 56)
+  claim result == (item_count * @pools_per_item <= Size.largest())
 
   item_count.checked_mul(@pools_per_item) is some(places) and Size.of(places) is not none
 }

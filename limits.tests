@@ -22,6 +22,6 @@ test "an item has enough distinct pools to enter, even if no faults are expected
 }
 
 test "no pool is left empty, however many faults are expected" {
-  expect roomy.first_pool_count(10, each(5, 10, 1 << 56)) == 40
+  expect roomy.first_pool_count(10, each(5, 10, Size.largest())) == 40
   expect roomy.first_pool_count(0, 5) == 0
 }

@@ -102,9 +102,9 @@ pub fn Screening.new(
   allowances: Allowances = Allowances {},
   blanks: Blanks = 0,
 ) -> Screening<Item> fails SetupError {
-  // A list could hold all the first round's members, and its pools along with the blanks.
+  // A Size can count all the first round's members, and its pools along with the blanks.
   spec is_countable =
-    limits.can_count(items.size) and limits.have_room(items.size, (1 << 56) - blanks)
+    limits.can_count(items.size) and limits.have_room(items.size, Size.largest() - blanks)
 
   claim succeeds
     == (items.all_distinct(item => item)

@@ -19,7 +19,8 @@ internal fn add_result<Item: Key + Copy + Owned>(
   members: [Item],
   at: Size,
 ) {
-  require at < 1 << 56
+  // A count can reach at + 1, which has to be a Size too.
+  require at < Size.largest()
   proved require every _, tally in tallies { tally.latest < at }
 
   claim every item: Item {

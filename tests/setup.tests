@@ -4,6 +4,9 @@ import pools { Allowance, Allowances, Blanks, Limits, Positive, Screening, Setup
 import ./helpers { first_round_of, numbers, one_pool_each, roomy, screening_of }
 import ./letters { failed, letters, passed }
 
+// README.md's limit on the first round's members, and on its pools.
+const largest_round = 1 << 56
+
 test "a limit is any whole number from 1 up" {
   expect Positive.of(each(0, -1)) is none
   expect Positive.of(1) == 1
@@ -36,15 +39,15 @@ test "the first repeat is the one that's reported, wherever it is" {
 }
 
 test "a design too large to count is refused" {
-  limits = Limits { ..roomy, pools_per_item: each(1 << 56, Int.max_value()) }
+  limits = Limits { ..roomy, pools_per_item: each(largest_round, Int.max_value()) }
   expect Screening<Int>.new([1, 2], 1, limits) fails :too_large
 }
 
 test "a round that the blanks make too large to count is refused" {
   limits = Limits {
-    pools_per_item: (1 << 56) - 99,
+    pools_per_item: largest_round - 99,
     max_pool_size: 1,
-    max_pools: each(none, 1 << 56),
+    max_pools: each(none, largest_round),
   }
 
   expect Screening<Int>.new([1], 1, limits, blanks: 99) succeeds
@@ -95,7 +98,7 @@ test "a setup with no room for the blanks is refused, and told the least that's 
 }
 
 test "a repeat is reported before a size that's too large, and that before too few pools" {
-  limits = Limits { pools_per_item: 1 << 56, max_pool_size: 1, max_pools: 1 }
+  limits = Limits { pools_per_item: largest_round, max_pool_size: 1, max_pools: 1 }
   expect Screening<Int>.new([1, 1], 1, limits) fails :duplicate_item(0, 1)
   expect Screening<Int>.new([1, 2], 1, limits) fails :too_large
 }

@@ -54,7 +54,7 @@ internal fn Limits.first_pool_count(
   self,
   item_count: Size,
   expected_faults: Size,
-  blanks: Blanks = 0,
+  blanks: Blanks,
 ) -> Size {
   require @can_count(item_count)
 

@@ -40,6 +40,6 @@ build 'pools.Screening<Int>.new([1, 2, 3, 4], 1, limits).items'
 test "$(./program 1)" = "[1, 2, 3, 4]"
 ./program $huge 2>&1 | grep 'too large'
 
-for call in 'limits.fewest_pools(4)' 'limits.first_pool_count(4, 1)'; do
+for call in 'limits.fewest_pools(4)' 'limits.first_pool_count(4, 1, 0)'; do
   if build "$call"; then ./program $huge; fi
 done

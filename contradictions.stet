@@ -99,6 +99,14 @@ internal fn find<Item: Key + Copy + Owned>(
   known_causes = causes.find(results, passes, allowances)
   var found = List<Contradiction>()
   for at in first..results.size {
+    invariant every each in found { each.failed < at and is_genuine(results, each) }
+    invariant every each in found { names_latest_passes(results, each) }
+    invariant are_causes_marked(results, allowances, found)
+    invariant found.all_distinct(each => each.failed)
+    invariant every earlier in 0..at {
+      is_contradicted(results, results[earlier]) == any each in found { each.failed == earlier }
+    }
+
     pool = results[at]
     if pool.outcome is :failed and passes_covering(pool.members, passes) is some(passed) {
       found.push(Contradiction { failed: at, passed, is_cause: known_causes.has(at) })

@@ -51,8 +51,9 @@ spec fn allows_no_errors(allowances: Allowances) -> Bool {
   allowances.false_passes == 0 and allowances.false_failures == 0
 }
 
-// True results are within any allowances, and they alone are within allowances of 0.
-proof fn true_results_stay_within(
+// True results are within any allowances, and they alone are within allowances of 0. So each claim
+// about results that stay within the allowances covers a tester who never errs.
+pub proof fn true_results_stay_within(
   results: [PoolResult<Text>],
   allowances: Allowances,
   faults: [Text],
@@ -114,22 +115,8 @@ proof fn the_rules_are_sound(results: [PoolResult<Text>], allowances: Allowances
   }
 }
 
-// True results are never refused, no faulty item is cleared, and no good item is blamed.
-pub fn true_results_give_true_verdicts(
-  screening: Screening<Text>,
-  results: [PoolResult<Text>],
-  faults: [Text],
-) -> Bool {
-  proved require names_only(results, screening.items), is_explained_by(results, faults)
-
-  claim succeeds and result
-
-  proof the_rules_are_sound(results, screening.allowances, faults)
-  report = screening.interpret(results)
-  report.cleared.all(item => not faults.has(item)) and report.faulty.all(item => faults.has(item))
-}
-
-// The same holds of any results that are within the allowances, and no true one is overruled.
+// Results that are within the allowances are never refused. No faulty item is cleared, no good item
+// is blamed, and no true result is overruled.
 pub fn allowed_errors_do_no_harm(
   screening: Screening<Text>,
   results: [PoolResult<Text>],
@@ -399,21 +386,8 @@ pub fn no_test_is_wasted(
   )
 }
 
-// A whole search with a tester who never errs finds every fault, and clears everything else.
-pub fn a_search_finds_every_fault(
-  screening: Screening<Text>,
-  faults: [Text],
-  edit rng: Rng,
-) -> Report<Text>? {
-  claim terminates
-  claim succeeds and result is some(report) and finds_exactly(report, screening.items, faults)
-
-  results = run_tests(screening.first_round(edit rng), 0, faults, [])
-  follow_rounds(screening, results, faults, []).report
-}
-
-// So does one whose tester errs in any round, so long as that stays within the allowances. It
-// overrules just the wrong results.
+// A whole search finds every fault, clears everything else and overrules just the wrong results, so
+// long as its tester stays within the allowances. One who makes no mistakes always does.
 pub fn a_search_survives_allowed_errors(
   screening: Screening<Text>,
   faults: [Text],
@@ -425,11 +399,14 @@ pub fn a_search_survives_allowed_errors(
 
   first = run_tests(screening.first_round(edit rng), 0, faults, mistakes)
   search = follow_rounds(screening, first, faults, mistakes)
+  proof true_results_stay_within(first + search.added, screening.allowances, faults)
   proof_only(
     if stays_within(first + search.added, screening.allowances, faults) {
       search.report is some(report)
         and finds_exactly(report, screening.items, faults)
         and overrules_exactly(report, first + search.added, faults)
+    } else {
+      not mistakes.is_empty()
     }
   )
 }
@@ -461,14 +438,14 @@ pub fn follow_rounds(
   spec items = screening.items
   spec allowances = screening.allowances
   spec largest = screening.limits.max_pool_size
-  spec never_errs = mistakes.is_empty() and is_explained_by(earlier, faults)
 
   proved require names_only(earlier, screening.items)
 
   claim terminates
   claim succeeds
   claim if succeeds and result.report is some(report) { report.unresolved.is_empty() }
-  claim if succeeds and (never_errs or stays_within(earlier + result.added, allowances, faults)) {
+  claim if succeeds and mistakes.is_empty() { is_explained_by(result.added, faults) }
+  claim if succeeds and stays_within(earlier + result.added, allowances, faults) {
     result.report is some(report)
       and finds_exactly(report, items, faults)
       and overrules_exactly(report, earlier + result.added, faults)
@@ -488,7 +465,7 @@ pub fn follow_rounds(
   loop {
     decreases total_tests_left(results, allowances, items, largest)
     invariant results == earlier + added
-    invariant if never_errs { is_explained_by(results, faults) }
+    invariant if mistakes.is_empty() { is_explained_by(added, faults) }
     invariant every item in items {
       times_tested(added, item) + tests_left(results, allowances, item, largest)
         <= most_tests(allowances, largest)
@@ -502,7 +479,6 @@ pub fn follow_rounds(
       }
     }
 
-    proof true_results_stay_within(results, allowances, faults)
     later = run_next_round(screening, results, faults, mistakes) catch :contradictions(_) {
       return Search { report: none, added, rounds }
     }

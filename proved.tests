@@ -1,14 +1,13 @@
-import random
 import ./pools { Limits }
-import ./tests/helpers { numbers, screening_of }
+import ./tests/helpers { first_round_of, numbers, screening_of }
 
 fn names(count: Size) -> List<Text> { numbers(count).map(number => "{number}") }
 
 test "the search that's proved finds the faults" {
-  var rng = random.new(1)
   limits = Limits { pools_per_item: 2, max_pool_size: 20, max_pools: each(none, 4) }
   screening = screening_of(names(40), limits: limits)
-  expect a_search_finds_every_fault(screening, ["31", "7"], edit rng) is some(report)
+  first = run_tests(first_round_of(screening), 0, ["31", "7"], [])
+  expect follow_rounds(screening, first, ["31", "7"], []).report is some(report)
     and report.faulty == ["7", "31"]
 }
 

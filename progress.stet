@@ -3,8 +3,7 @@
 // others at least halves the largest pool that it can be put in.
 
 import ./evidence {
-  Allowances, PoolResult, accuses, distinct, is_cleared, is_convicted, is_false_failure,
-  is_unresolved, suspects_in, times_accused, times_passed,
+  Allowances, PoolResult, accuses, distinct, is_cleared, is_unresolved, times_accused, times_passed,
 }
 import ./follow_up { narrows }
 
@@ -210,44 +209,6 @@ proof fn a_test_uses_one_up(
   } else if not is_cleared(results + later, allowances, item) {
     prove accuses(results + later, allowances, tested, item)
     prove later.count(pool => accuses(results + later, allowances, pool, item)) >= 1
-  }
-}
-
-// If no failure may be false, a planned pool never holds all the uncleared members of a failed one.
-// So it could pass.
-pub proof fn a_suspect_is_left_out(
-  results: [PoolResult<Text>],
-  allowances: Allowances,
-  planned: [Text],
-) {
-  require allowances.false_failures == 0
-  require narrows(planned, results, allowances),
-    every item in planned { is_unresolved(results, allowances, item) }
-  require every pool in results { not is_false_failure(results, allowances, pool) }
-
-  claim every pool in results {
-    if pool.outcome is :failed {
-      any member in pool.members {
-        not is_cleared(results, allowances, member) and not planned.has(member)
-      }
-    }
-  }
-
-  prove every pool in results {
-    if pool.outcome is :failed {
-      any member in pool.members {
-        not is_cleared(results, allowances, member) and not planned.has(member)
-      }
-    }
-  } by {
-    suspects = suspects_in(results, allowances, pool)
-    if every member in pool.members {
-      is_cleared(results, allowances, member) or planned.has(member)
-    } {
-      prove not any member in pool.members { is_convicted(results, allowances, member) }
-      prove suspects.size >= 2
-      pigeonhole(suspects, item => item, planned)
-    }
   }
 }
 

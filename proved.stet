@@ -7,112 +7,20 @@ must not panic
 import random { Rng }
 import ./decode { Verdicts }
 import ./evidence {
-  accuses, causes_refusal, is_cleared, is_convicted, is_false_failure, is_impossible, is_overruled,
-  is_unresolved, names_only, no_failure_is_false, times_accused, times_failed_falsely, times_passed,
+  accuses, causes_refusal, is_cleared, is_convicted, is_impossible, is_overruled, is_unresolved,
+  names_only, no_failure_is_false, times_failed_falsely,
 }
-import ./pools { Allowances, PoolResult, Report, ResultsError, Screening }
+import ./lemmas {
+  a_suspect_is_left_out, is_passed_blank, passed_blanks_are_no_evidence, the_rest_are_possible,
+  the_rules_are_sound,
+}
+import ./pools { PoolResult, Report, ResultsError, Screening }
 import ./progress {
-  a_round_makes_progress, a_suspect_is_left_out, makes_progress, most_tests, tests_left,
-  times_tested, total_tests_left,
+  a_round_makes_progress, makes_progress, most_tests, tests_left, times_tested, total_tests_left,
 }
-
-spec fn has_fault(pool: PoolResult<Text>, faults: [Text]) -> Bool {
-  any member in pool.members { faults.has(member) }
-}
-
-spec fn is_true(pool: PoolResult<Text>, faults: [Text]) -> Bool {
-  (pool.outcome is :failed) == has_fault(pool, faults)
-}
-
-// Whether a tester who never errs would give these results, if these were the faulty items.
-spec fn is_explained_by(results: [PoolResult<Text>], faults: [Text]) -> Bool {
-  every pool in results { is_true(pool, faults) }
-}
-
-// Whether a tester who stays within the allowances could. That one never fails an empty pool.
-spec fn stays_within(results: [PoolResult<Text>], allowances: Allowances, faults: [Text]) -> Bool {
-  (every pool in results { pool.outcome is :passed or not pool.members.is_empty() })
-    and (every fault in faults {
-      results.count(pool => pool.outcome is :passed and pool.members.has(fault))
-        <= allowances.false_passes
-    })
-    and every item: Text {
-      wrong_failures(results, faults, item) <= allowances.false_failures
-    }
-}
-
-spec fn wrong_failures(results: [PoolResult<Text>], faults: [Text], item: Text) -> Int {
-  results.count(
-    pool => pool.outcome is :failed and not has_fault(pool, faults) and pool.members.has(item)
-  )
-}
-
-spec fn allows_no_errors(allowances: Allowances) -> Bool {
-  allowances.false_passes == 0 and allowances.false_failures == 0
-}
-
-// True results are within any allowances, and they alone are within allowances of 0. So each claim
-// about results that stay within the allowances covers a tester who never errs.
-pub proof fn true_results_stay_within(
-  results: [PoolResult<Text>],
-  allowances: Allowances,
-  faults: [Text],
-) {
-  claim if is_explained_by(results, faults) { stays_within(results, allowances, faults) }
-  claim if allows_no_errors(allowances) and stays_within(results, allowances, faults) {
-    is_explained_by(results, faults)
-  }
-
-  if allows_no_errors(allowances) and stays_within(results, allowances, faults) {
-    prove every pool in results {
-      if pool.outcome is :failed { has_fault(pool, faults) }
-    } by {
-      prove wrong_failures(results, faults, pool.members[0]) == 0
-    }
-  }
-}
-
-// It's always safe to allow for the errors of the whole search, however the pools overlap.
-pub proof fn allowing_for_every_error_is_enough(
-  results: [PoolResult<Text>],
-  allowances: Allowances,
-  faults: [Text],
-) {
-  require every pool in results { pool.outcome is :passed or not pool.members.is_empty() }
-  require results.count(pool => pool.outcome is :passed and has_fault(pool, faults))
-    <= allowances.false_passes
-  require results.count(pool => pool.outcome is :failed and not has_fault(pool, faults))
-    <= allowances.false_failures
-
-  claim stays_within(results, allowances, faults)
-}
-
-// What the decoder's rules come to, if the tester stays within the allowances.
-proof fn the_rules_are_sound(results: [PoolResult<Text>], allowances: Allowances, faults: [Text]) {
-  require stays_within(results, allowances, faults)
-
-  claim every fault in faults { not is_cleared(results, allowances, fault) }
-  claim every item: Text {
-    if is_convicted(results, allowances, item) { faults.has(item) }
-  }
-
-  claim not is_impossible(results, allowances)
-
-  // A real fault has too few passes to be cleared.
-  prove every fault in faults { not is_cleared(results, allowances, fault) }
-
-  // So a failure that accuses a good item is really wrong.
-  prove every item: Text {
-    if not faults.has(item) {
-      results.count(pool => accuses(results, allowances, pool, item))
-        <= wrong_failures(results, faults, item)
-    }
-  }
-
-  // And so is one whose members are all cleared.
-  prove every item: Text {
-    times_failed_falsely(results, allowances, item) <= wrong_failures(results, faults, item)
-  }
+import ./truth {
+  allows_no_errors, is_explained_by, is_true, stays_within, true_results_stay_within,
+  wrong_failures,
 }
 
 // Results that are within the allowances are never refused. No faulty item is cleared, no good item
@@ -201,30 +109,6 @@ pub fn the_causes_explain_a_refusal(screening: Screening<Text>, results: [PoolRe
   }
 }
 
-proof fn the_rest_are_possible(
-  results: [PoolResult<Text>],
-  rest: [PoolResult<Text>],
-  allowances: Allowances,
-) {
-  require rest == results.filter(pool => not causes_refusal(results, allowances, pool))
-
-  claim not is_impossible(rest, allowances)
-
-  // Only failures are taken out, so the same items are cleared.
-  prove every item: Text { times_passed(rest, item) == times_passed(results, item) }
-
-  // No item gains a false failure, and one that had too many loses them all.
-  prove every item: Text {
-    times_failed_falsely(rest, allowances, item) <= times_failed_falsely(results, allowances, item)
-  }
-
-  prove every item: Text {
-    if times_failed_falsely(results, allowances, item) > allowances.false_failures {
-      times_failed_falsely(rest, allowances, item) == 0
-    }
-  }
-}
-
 // Every item gets exactly one verdict.
 pub fn no_item_is_lost(
   screening: Screening<Text>,
@@ -249,38 +133,6 @@ pub fn passed_blanks_change_no_verdict(
   rest = results.filter(pool => not is_passed_blank(pool))
   proof passed_blanks_are_no_evidence(results, rest, screening.allowances)
   verdicts_on(screening, rest) == verdicts_on(screening, results)
-}
-
-fn is_passed_blank(pool: PoolResult<Text>) -> Bool {
-  pool.outcome is :passed and pool.members.is_empty()
-}
-
-// Every count that the verdicts rest on is of pools that hold some item.
-proof fn passed_blanks_are_no_evidence(
-  results: [PoolResult<Text>],
-  rest: [PoolResult<Text>],
-  allowances: Allowances,
-) {
-  require rest == results.filter(pool => not is_passed_blank(pool))
-
-  claim every item: Text {
-    is_cleared(rest, allowances, item) == is_cleared(results, allowances, item)
-  }
-
-  claim every item: Text {
-    is_convicted(rest, allowances, item) == is_convicted(results, allowances, item)
-  }
-
-  claim is_impossible(rest, allowances) == is_impossible(results, allowances)
-
-  prove every item: Text { times_passed(rest, item) == times_passed(results, item) }
-  prove every item: Text {
-    times_accused(rest, allowances, item) == times_accused(results, allowances, item)
-  }
-
-  prove every item: Text {
-    times_failed_falsely(rest, allowances, item) == times_failed_falsely(results, allowances, item)
-  }
 }
 
 // Returns none if the results are refused.

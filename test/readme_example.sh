@@ -11,10 +11,11 @@ stet new "$work/app" tool empty
 cd "$work/app"
 stet add "$package" lab/pools
 
-# Takes the example's number, and what it should print.
+# Takes the example's number, and what it should print, which its comment has to show.
 check_example() {
   awk -v wanted="$1" '/^```/ { shown = ($0 == "```stet" && ++seen == wanted); next } shown' \
     "$package/README.md" > src/main.stet
+  grep -F "// $2" src/main.stet
   stet release
   test "$(out/main)" = "$2"
 }

@@ -39,6 +39,8 @@ internal fn find<Item: Key + Copy + Owned>(
   var positions = Set<Size>()
   for at, pool in results {
     invariant every earlier in positions { earlier < at }
+
+    // The causes among the results so far have been found.
     invariant every earlier in 0..at {
       positions.has(earlier) == causes_refusal(results, allowances, results[earlier])
     }

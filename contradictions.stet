@@ -101,8 +101,6 @@ internal fn find<Item: Key + Copy + Owned>(
   for at in first..results.size {
     invariant every each in found { each.failed < at and is_genuine(results, each) }
     invariant every each in found { names_latest_passes(results, each) }
-    invariant are_causes_marked(results, allowances, found)
-    invariant found.all_distinct(each => each.failed)
     invariant every earlier in 0..at {
       is_contradicted(results, results[earlier]) == any each in found { each.failed == earlier }
     }

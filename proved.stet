@@ -6,8 +6,8 @@ must not panic
 
 import ./decode { Verdicts }
 import ./evidence {
-  accuses, causes_refusal, is_cleared, is_unresolved, names_only, no_failure_is_false,
-  times_failed_falsely,
+  accuses, causes_refusal, is_cleared, is_contradicted, is_unresolved, names_only,
+  no_failure_is_false, times_failed_falsely,
 }
 import ./lemmas {
   a_suspect_is_left_out, is_passed_blank, passed_blanks_are_no_evidence, the_rest_are_possible,
@@ -81,6 +81,13 @@ pub fn exact_reports_list_no_errors(
   claim if succeeds and allows_no_errors(screening.allowances) { result }
 
   report = screening.interpret(results)
+
+  // With no false passes, a contradiction's members are all cleared, so it would be a false
+  // failure.
+  proof if allows_no_errors(screening.allowances) {
+    no_failure_is_false(results, screening.allowances)
+    prove every pool in results { not is_contradicted(results, pool) }
+  }
 
   report.contradictions.is_empty() and report.overruled.is_empty()
 }

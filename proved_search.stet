@@ -94,7 +94,6 @@ pub fn follow_rounds(
   loop {
     decreases total_tests_left(results, allowances, items, largest)
     invariant results == earlier + added
-    invariant if mistakes.is_empty() { is_explained_by(added, faults) }
     invariant every item in items {
       times_tested(added, item) + tests_left(results, allowances, item, largest)
         <= most_tests(allowances, largest)

@@ -19,6 +19,18 @@ internal fn Causes.has(self, failed: Size) -> Bool {
   }
 }
 
+pub spec fn are_causes_in<Item: Key + Copy + Owned>(
+  causes: Causes,
+  results: [PoolResult<Item>],
+  allowances: Allowances,
+) -> Bool {
+  every at, pool in results {
+    if is_contradicted(results, pool) {
+      causes.has(at) == causes_refusal(results, allowances, pool)
+    }
+  }
+}
+
 internal fn find<Item: Key + Copy + Owned>(
   results: [PoolResult<Item>],
   passes: Tallies<Item>,
@@ -26,11 +38,7 @@ internal fn find<Item: Key + Copy + Owned>(
 ) -> Causes {
   proved require are_passes_in(passes, results)
 
-  claim every at, pool in results {
-    if is_contradicted(results, pool) {
-      result.has(at) == causes_refusal(results, allowances, pool)
-    }
-  }
+  claim are_causes_in(result, results, allowances)
 
   // With no allowances, one contradiction is too many, so they needn't be counted.
   if allowances == Allowances {} { return :every_contradiction }

@@ -1,6 +1,6 @@
 // Finds the results that can't all be right.
 
-import ./causes
+import ./causes { Causes, are_causes_in }
 import ./evidence {
   Allowances, PoolResult, causes_refusal, is_pass_of, is_contradicted, is_impossible,
   is_latest_pass,
@@ -91,22 +91,19 @@ internal fn find<Item: Key + Copy + Owned>(
   claim are_causes_marked(results, allowances, result)
   claim (any each in result { each.is_cause }) == is_impossible(results, allowances)
 
-  // Most results have no contradiction, and then there's no need to look for causes.
-  first = results.find_where(
-    pool => pool.outcome is :failed and pool.members.all(member => passes.has(member))
-  ) else return []
-
-  known_causes = causes.find(results, passes, allowances)
-  var found = List<Contradiction>()
-  for at in first..results.size {
+  var found = List<Contradiction>(), known_causes = Causes.failures_at(Set())
+  for at, pool in results {
     invariant every each in found { each.failed < at and is_genuine(results, each) }
     invariant every each in found { names_latest_passes(results, each) }
     invariant every earlier in 0..at {
       is_contradicted(results, results[earlier]) == any each in found { each.failed == earlier }
     }
 
-    pool = results[at]
+    invariant found.is_empty() or are_causes_in(known_causes, results, allowances)
+
     if pool.outcome is :failed and passes_covering(pool.members, passes) is some(passed) {
+      // Most results have no contradiction, so the causes aren't looked for until the first one.
+      if found.is_empty() { known_causes = causes.find(results, passes, allowances) }
       found.push(Contradiction { failed: at, passed, is_cause: known_causes.has(at) })
     }
   }

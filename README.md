@@ -3,8 +3,8 @@
 This Stet package finds a few faulty items among many, such as bad parts, water samples or plugins.
 You test the items in groups, called pools, and a pool fails if any of its members is faulty. The
 package chooses the pools, works out from your results which items are cleared and which are faulty,
-and plans more tests for the rest. In the search below, five faults among a thousand items take about
-62 tests in about three rounds.
+and plans more tests for the rest. In the search below, five faults among a thousand items take
+about 62 tests in about three rounds.
 
 ## Running a search
 Add the package to your program with `stet add PATH/TO/THIS/FOLDER lab/pools`. Set up a `Screening`,
@@ -46,8 +46,8 @@ demo/main.stet is a longer example, which also handles a refusal. The package ha
 | `first_round(edit rng)` | It draws random pools that overlap. The same random numbers give the same pools. |
 | `interpret(results)` | It returns a [report](#reading-a-report) on your results, or [refuses them](#when-results-are-refused). |
 
-You keep the results, in any order. So you can leave out a pool that was spilled, or add tests of your
-own. Each result counts as a test of its own, so don't list one twice.
+You keep the results, in any order. So you can leave out a pool that was spilled, or add tests of
+your own. Each result counts as a test of its own, so don't list one twice.
 
 ## Choosing a setup
 | Argument or limit | Type | What it means |
@@ -60,16 +60,16 @@ own. Each result counts as a test of its own, so don't list one twice.
 | `allowances` | Two of `Allowance` | These say [how often your tests may be wrong](#tests-that-are-sometimes-wrong). Each is a whole number from 0 up, and is 0 if you leave it out. |
 | `blanks` | `Blanks` | Each round ends with this many [blank controls](#blank-controls). It's from 0 to 100, and is 0 if you leave it out. |
 
-Check a number from outside with `Size.of(n)`, `Positive.of(n)`, `Allowance.of(n)` or `Blanks.of(n)`,
-since one that's out of range would panic in your code.
+Check a number from outside with `Size.of(n)`, `Positive.of(n)`, `Allowance.of(n)` or
+`Blanks.of(n)`, since one that's out of range would panic in your code.
 
 - **A `pools_per_item` of 3 or 4 suits most searches.** A higher number spends more tests up front,
   to save rounds. If `max_pool_size` is far below items ÷ expected faults, 1 or 2 is cheaper.
 - **Pooling only pays while faults are rare.** The first round aims for half a fault in each pool.
   So it has 2 × `expected_faults` × `pools_per_item` pools before its blanks, or the nearest number
-  that the limits allow with none empty. If you expect one item in 2 × `pools_per_item` to be faulty,
-  such as one in 8 in the example, that's as many tests as there are items. Lower `pools_per_item`,
-  or try each item by itself.
+  that the limits allow with none empty. If you expect one item in 2 × `pools_per_item` to be
+  faulty, such as one in 8 in the example, that's as many tests as there are items. Lower
+  `pools_per_item`, or try each item by itself.
 - **First-round pools can have the same members.** They do when each holds one item, or all of
   them. With `expected_faults: 0` and room for every item in a pool, they're all the same pool.
 
@@ -83,8 +83,8 @@ since one that's out of range would panic in your code.
 
 ## Reading a report
 The rules below use your two allowances, `false_passes` and `false_failures`. If you gave none, one
-pass clears an item, and one failure can show that it's faulty. A position counts from 0, in your list
-of results.
+pass clears an item, and one failure can show that it's faulty. A position counts from 0, in your
+list of results.
 
 | Field | What it holds |
 |-|-|
@@ -108,16 +108,17 @@ members are all cleared, and one of them is in more such failed pools than `fals
 no allowances, every contradiction is a cause. To go on:
 
 1. If a blank failed, check every result of its round, and don't just remove the blank's. Any of the
-   round's failures may be false. The refusal can't list one that contradicts nothing, and if you keep
-   it, a good item may be blamed.
+   round's failures may be false. The refusal can't list one that contradicts nothing, and if you
+   keep it, a good item may be blamed.
 2. Retest each other cause's failed pool. Only if it fails again, retest the passes that it names.
-3. Replace or remove the wrong results, since just adding the retests won't do. Then call `interpret`
-   again. A contradiction names only the latest passes, so removing one may bring up another.
+3. Replace or remove the wrong results, since just adding the retests won't do. Then call
+   `interpret` again. A contradiction names only the latest passes, so removing one may bring up
+   another.
 
 ## Tests that are sometimes wrong
 With no allowances, tests are taken at their word. A wrong result that contradicts no other can't be
-noticed, and can give a wrong verdict. So can a fault that only shows when two items are together. If
-your tests may err, say how often:
+noticed, and can give a wrong verdict. So can a fault that only shows when two items are together.
+If your tests may err, say how often:
 
 | Allowance | What it means |
 |-|-|
@@ -158,8 +159,8 @@ fn main() {
 **The safe choice for `false_failures` is the number that you expect in the whole search.** Both
 allowances count for each item, but with limits like these, most first-round pools share an item, so
 two false failures usually count against the same one. Suppose that the only errors in this example
-are failures of two good first-round pools. Of the 276 pairs, 211 are refused and 4 blame a good item.
-With `false_failures: 2` they all come out right, for one or two more tests.
+are failures of two good first-round pools. Of the 276 pairs, 211 are refused and 4 blame a good
+item. With `false_failures: 2` they all come out right, for one or two more tests.
 
 **Errors beyond the allowances can still go unnoticed.** If you allow one false pass and a faulty
 item passes twice, it's cleared, and there may be no contradiction to warn you. Retests don't help
@@ -241,12 +242,12 @@ Or keep the plugins as the items, and say `must only panic explicitly`, which al
 stack.
 
 ## What's proved
-The three calls never panic, short of running out of memory or stack. Nor does printing an error or a
-contradiction.
+The three calls never panic, short of running out of memory or stack. Nor does printing an error or
+a contradiction.
 
 **The rules above**
-- A setup is refused in just the three cases that are listed, with the positions and numbers that are
-  described there. The first round has the stated number of pools.
+- A setup is refused in just the three cases that are listed, with the positions and numbers that
+  are described there. The first round has the stated number of pools.
 - A report's `cleared`, `faulty`, `unresolved` and `overruled` are exactly as its table says, and no
   item gets two verdicts.
 - A report and a `:contradictions` refusal both list every contradiction once, with just the latest
@@ -292,9 +293,9 @@ contradiction.
 
 ### Where the proofs stop
 - The rules marked † are proved for items that are Texts, in proved.stet, proved_search.stet and
-  truth.stet. The rest are proved for Texts and Ints, in pools.stet. Other types share the same code,
-  but aren't checked. If you claim something of a call, your program proves what it needs for your
-  own type.
+  truth.stet. The rest are proved for Texts and Ints, in pools.stet. Other types share the same
+  code, but aren't checked. If you claim something of a call, your program proves what it needs for
+  your own type.
 - The proofs assume that the standard library and `random` work.
 - The rules for whole searches suppose that you test every pool of each round, and pass all your
   results to `interpret`.
@@ -310,8 +311,8 @@ Tests check each of these, but no proof covers them.
 - The first round is well mixed, and the same random numbers give the same pools, with any
   allowances. So they do with any blanks, if `max_pools` has room for both.
 - A blank that passed doesn't change the next round.
-- Later pools are as large as they may be, the items that need the smallest pools come first, and the
-  last in that order wait. These are compared with a slow model.
+- Later pools are as large as they may be, the items that need the smallest pools come first, and
+  the last in that order wait. These are compared with a slow model.
 - A search still finds every fault if you leave pools out or add tests of your own. This is tried
   with no allowances or blanks.
 - True retests, in the order given above, mend a result in each refusal, so that the search goes on.

@@ -1,5 +1,5 @@
-// The lemmas behind the claims in proved.stet. Each is about the rules in evidence.stet or
-// follow_up.stet, and calls none of the package's code.
+// The lemmas behind the claims in proved.stet and proved_search.stet. Each is about the rules in
+// evidence.stet or follow_up.stet, and not about a call of the package.
 
 import ./evidence {
   Allowances, PoolResult, accuses, causes_refusal, is_cleared, is_convicted, is_false_failure,
